@@ -1,0 +1,79 @@
+// A factor oracle: an index of a sequence's repeated passages, built one key at a time.
+//
+// It has a state for each *place* in the sequence. Place p comes after the first p keys, so it's
+// just before position p. A place's *context* is the keys that lead up to it.
+//
+// The construction is that of Allauzen, Crochemore and Raffinot, with one refinement. Their oracle
+// keeps a single target for each transition, and so overlooks some repeats. This one keeps another
+// whenever the transition is seen after a longer context, which makes its suffix links exact.
+
+// Leads to a place whose context has `length` keys in common with another.
+data Link { place: Size, length: Size }
+
+// `suffix` leads to the first place that has the longest context in common with this one. Those
+// links form a tree, whose root is place 0.
+data State { suffix: Link, children: List<Size> = [] }
+
+pub type Oracle<K: Key + Copy + Owned> {
+  pub readonly keys: List<K>,
+  states: List<State>,
+  // For a place and a key, the places where that key has followed part of the same context, in
+  // order of length. A length includes the key. The step to the next place is implied by `keys`.
+  transitions: Map<(Size, K), List<Link>>,
+}
+
+pub fn Oracle.new() -> Oracle<K> {
+  Oracle { keys: [], states: [State { suffix: Link { place: 0, length: 0 } }], transitions: Map() }
+}
+
+pub fn Oracle.push(edit self, take key: K) {
+  suffix = add_transitions(edit @transitions, @keys, @states, key)
+  @keys.push(key)
+  @states.push(State { suffix })
+  @states[suffix.place].children.push(@keys.size)
+}
+
+// Records that `key` follows each context that `keys` ends with, from the longest down to one that
+// it has followed before. Returns the suffix link for the place after `key`.
+fn add_transitions<K: Key + Copy + Owned>(
+  edit transitions: Map<(Size, K), List<Link>>,
+  keys: [K],
+  states: [State],
+  key: K,
+) -> Link {
+  var place = keys.size
+  while place > 0 {
+    length = states[place].suffix.length + 1
+    place = states[place].suffix.place
+    if keys[place] == key { return Link { place: place + 1, length } }
+
+    edit targets = transitions.get_or_insert((place, key), [])
+    at = targets.partition_point(target => target.length < length)
+    if at < targets.size { return Link { place: targets[at].place, length } }
+
+    targets.push(Link { place: keys.size + 1, length })
+    if at > 0 { return targets[at - 1] }
+  }
+
+  Link { place: 0, length: 0 }
+}
+
+// Returns `place`, and every other place that has the same `length` keys before it.
+pub fn Oracle.places_like(self, place: Size, length: Size) -> List<Size> {
+  require place <= @keys.size
+
+  var first = place
+  while first > 0 and @states[first].suffix.length >= length { first = @states[first].suffix.place }
+
+  var found: List<Size> = [first], visited = 0
+  while visited < found.size {
+    parent = found[visited]
+    for child in @states[parent].children {
+      if @states[child].suffix.length >= length { found.push(child) }
+    }
+
+    visited += 1
+  }
+
+  found
+}
