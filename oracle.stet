@@ -58,6 +58,13 @@ fn add_transitions<K: Key + Copy + Owned>(
   Link { place: 0, length: 0 }
 }
 
+// Says whether two places have the same `length` keys before them, by comparing those keys.
+pub fn Oracle.contexts_match(self, a: Size, b: Size, length: Size) -> Bool {
+  require a <= @keys.size, b <= @keys.size
+
+  length <= min(a, b) and @keys[a - length..a] == @keys[b - length..b]
+}
+
 // Returns `place`, and every other place that has the same `length` keys before it.
 pub fn Oracle.places_like(self, place: Size, length: Size) -> List<Size> {
   require place <= @keys.size

@@ -1,0 +1,92 @@
+import random
+
+// Its items are letters, which are alike whatever their case.
+type Player = Improviser<u8, u8>
+
+fn Improviser.positions(edit self, count: Size) -> List<Size> {
+  @play(count).map(step => step.position)
+}
+
+fn Improviser.play(edit self, count: Size) -> List<Step<Item>> {
+  var rng = random.new(1)
+  List.filled_by(count, _ => @next(rng.next()) else panic("the player fell silent"))
+}
+
+fn teach(edit player: Player, letters: Str) {
+  for letter in letters.bytes { player.learn(letter, letter.lower_ascii()) }
+}
+
+fn player_of(letters: Str, preferences: Preferences = Preferences {}) -> Player {
+  var player = Player.new(preferences)
+  teach(edit player, letters)
+  player
+}
+
+test "it's silent until it has learned something" {
+  var player = Player.new()
+  expect player.next(0) is none
+  teach(edit player, "a")
+  expect player.next(0) == Step<u8> { item: 'a', position: 0, from: 1, move: :break }
+}
+
+test "it carries on from the end of the source, matching keys and not items" {
+  var player = player_of("xABCdab", Preferences { continuity: 1.0 })
+  steps = player.play(5)
+  expect steps.map(step => step.item) == "CdabC".bytes
+  expect steps.map(step => step.position) == [3, 4, 5, 6, 3]
+  expect steps.map(step => step.move) == [:jump, :copy, :copy, :copy, :jump]
+}
+
+test "a match that's too short makes a break" {
+  var player = player_of("xabcdab", Preferences { min_context: each(3, 1 << 56) })
+  expect player.next(u64(each(0..20)))?.move == :break
+}
+
+test "with no context required, every jump is ordinary" {
+  var player = player_of("abcdef", Preferences { min_context: 0, continuity: 0.0 })
+  expect player.play(100).all(step => step.move == :jump)
+}
+
+test "a run ends at the limit, even where nothing matches" {
+  limit = each(1, 2, 5)
+  var player = player_of("abcdefghijklmnop", Preferences { max_run: limit, continuity: 1.0 })
+  copies_in_a_row = player.play(300).split_where(step => step.move == :break).map(run => run.size)
+  expect copies_in_a_row.max() == limit - 1
+}
+
+test "continuity is the share of copies where a jump would also do" {
+  percent = each(0, 30, 90)
+  preferences = Preferences { max_run: 5000, continuity: F64(percent) / 100.0 }
+  var player = player_of("a".repeat(1000), preferences)
+  copies = player.play(2000).count(step => step.move == :copy)
+  expect (copies - 20 * percent).abs() <= 60
+}
+
+test "it jumps to every matching place, both earlier and later" {
+  var player = player_of("abXabYabZab", Preferences { continuity: 0.0 })
+  jumps = player.play(600).filter(step => step.move == :jump)
+
+  // Nothing leads to the opening "ab", so no jump leaves from 2.
+  expect Set.of(jumps.map(step => (step.from, step.position))).keys().sorted()
+    == [(5, 2), (5, 8), (8, 2), (8, 5), (11, 2), (11, 5), (11, 8)]
+}
+
+test "what's learned during a run can be copied at once" {
+  var player = player_of("abcab", Preferences { continuity: 1.0 })
+  expect player.positions(3) == [2, 3, 4]
+  teach(edit player, "xy")
+  expect player.positions(2) == [5, 6]
+}
+
+test "after a restart it answers the latest input" {
+  var player = player_of("abcdeab", Preferences { continuity: 1.0 })
+  expect player.positions(1) == [2]
+  teach(edit player, "de")
+  player.restart()
+  expect player.next(0) == Step<u8> { item: 'a', position: 5, from: 9, move: :jump }
+}
+
+test "the same numbers give the same steps" {
+  var first = player_of("abracadabra"), second = player_of("abracadabra")
+  expect first.play(100) == second.play(100)
+}
