@@ -8,6 +8,7 @@
 pub module
 
 import random
+import ./bans { Bans }
 import ./oracle { Oracle }
 
 pub type RunLimit = Int where it >= 1
@@ -40,11 +41,12 @@ pub type Improviser<Item: Copy + Owned, K: Key + Copy + Owned> {
   pub preferences: Preferences,
   pub readonly items: List<Item>,
   oracle: Oracle<K>,
+  bans: Bans,
   run: Run?,
 }
 
 pub fn Improviser.new(preferences: Preferences = Preferences {}) -> Improviser<Item, K> {
-  Improviser { preferences, items: [], oracle: Oracle.new(), run: none }
+  Improviser { preferences, items: [], oracle: Oracle.new(), bans: Bans.new(), run: none }
 }
 
 // Adds an item to the end of the source, at any time. Items with equal keys count as alike.
@@ -52,6 +54,23 @@ pub fn Improviser.learn(edit self, take item: Item, take key: K) {
   @items.push(item)
   @oracle.push(key)
 }
+
+// Bans the positions from `start` up to but not including `end`, even if they haven't been learned
+// yet. Their keys still count as context for a jump that lands just after them.
+pub fn Improviser.ban(edit self, start: Size, end: Size) {
+  require start <= end
+
+  @bans.set(start, end, true)
+}
+
+// Lets a range be played again, whichever bans covered it.
+pub fn Improviser.unban(edit self, start: Size, end: Size) {
+  require start <= end
+
+  @bans.set(start, end, false)
+}
+
+pub fn Improviser.is_banned(self, position: Size) -> Bool { @bans.has(position) }
 
 // Begins a new phrase. Like the first, it carries on from the end of the source, with a new run.
 pub fn Improviser.restart(edit self) { @run = none }
@@ -97,4 +116,6 @@ fn Improviser.choose_landing(self, places: [Size], run: Run, edit rng: random.Rn
   rng.choice(landings)
 }
 
-fn Improviser.can_play(self, position: Size) -> Bool { position < @items.size }
+fn Improviser.can_play(self, position: Size) -> Bool {
+  position < @items.size and not @is_banned(position)
+}

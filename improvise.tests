@@ -90,3 +90,42 @@ test "the same numbers give the same steps" {
   var first = player_of("abracadabra"), second = player_of("abracadabra")
   expect first.play(100) == second.play(100)
 }
+
+test "it plays everything but a banned range" {
+  var player = player_of("abcdefgh", Preferences { max_run: 3 })
+  player.ban(2, 5)
+  expect Set.of(player.positions(200)).keys().sorted() == [0, 1, 5, 6, 7]
+}
+
+test "a ban stops a run that's under way" {
+  var player = player_of("abcdeab", Preferences { continuity: 1.0 })
+  expect player.positions(2) == [2, 3]
+  player.ban(1, 7)
+  expect player.next(0) == Step<u8> { item: 'a', position: 0, from: 4, move: :break }
+}
+
+test "banned keys still count as context" {
+  var player = player_of("abcdeab")
+  player.ban(0, 2)
+  expect player.next(0) == Step<u8> { item: 'c', position: 2, from: 7, move: :jump }
+}
+
+test "a ban covers what's learned later, until it's lifted" {
+  var player = player_of("ab")
+  player.ban(0, 1 << 56)
+  teach(edit player, "cd")
+  expect player.next(0) is none
+  player.unban(3, 4)
+  expect player.positions(3) == [3, 3, 3]
+}
+
+test "it falls silent if the only item left would make a run too long" {
+  var player = player_of("ab", Preferences { max_run: 1 })
+  player.ban(1, 2)
+  expect player.positions(1) == [0]
+  player.unban(1, 2)
+  player.ban(0, 1)
+  expect player.next(0) is none
+  player.restart()
+  expect player.positions(1) == [1]
+}

@@ -1,0 +1,25 @@
+// A set of banned positions, which is changed a range at a time.
+
+// The edges are the positions where a ban starts or stops, in order. So a position is banned if an
+// odd number of them are at or before it.
+pub type Bans { edges: List<Size> }
+
+pub fn Bans.new() -> Bans { Bans { edges: [] } }
+
+pub fn Bans.has(self, position: Size) -> Bool {
+  is_odd(@edges.partition_point(edge => edge <= position))
+}
+
+// Bans or allows the positions from `start` up to but not including `end`.
+pub fn Bans.set(edit self, start: Size, end: Size, is_banned: Bool) {
+  require start <= end
+
+  if start == end { return }
+  before = @edges.partition_point(edge => edge < start)
+  through = @edges.partition_point(edge => edge <= end)
+  @edges.remove_range(before, through)
+  if is_odd(through) != is_banned { @edges.insert(before, end) }
+  if is_odd(before) != is_banned { @edges.insert(before, start) }
+}
+
+fn is_odd(count: Int) -> Bool { count % 2 == 1 }
