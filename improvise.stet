@@ -11,16 +11,19 @@ import random
 import ./bans { Bans }
 import ./oracle { Oracle }
 
-pub type RunLimit = Int where it >= 1
+pub type Positive = Int where it >= 1
 pub type Probability = F64 where 0.0 <= it <= 1.0
 
 pub data Preferences {
   // How many keys have to match before the two ends of an ordinary jump.
   min_context: Size = 2,
   // The most items that are played in their source order, counting the one that a jump lands on.
-  max_run: RunLimit = 16,
+  max_run: Positive = 16,
   // The chance of copying the next item when an ordinary jump would also do.
   continuity: Probability = 0.8,
+  // Makes jumps and breaks favor what was learned lately. Of two places to land, one that's this
+  // many items older is half as likely. With none, they're all equally likely.
+  recency_half_life: Positive? = none,
 }
 
 // How the walk reached an item.
@@ -113,9 +116,19 @@ fn Improviser.choose_anywhere(self, run: Run, edit rng: random.Rng) -> Size? {
 fn Improviser.choose_landing(self, places: [Size], run: Run, edit rng: random.Rng) -> Size? {
   // Landing at the end of the run would be copying by another name, and could pass the limit.
   landings = places.filter(place => place != run.end and @can_play(place))
-  rng.choice(landings)
+  choose_by_recency(landings, @preferences.recency_half_life, edit rng)
 }
 
 fn Improviser.can_play(self, position: Size) -> Bool {
   position < @items.size and not @is_banned(position)
+}
+
+fn choose_by_recency(positions: [Size], half_life: Positive?, edit rng: random.Rng) -> Size? {
+  items_per_halving = half_life else return rng.choice(positions)
+
+  // Ages are measured from the newest choice and not from the end of the source, or the weights of
+  // old choices could all round to 0.
+  newest = try positions.max()
+  weights = positions.map(position => (F64(position - newest) / F64(items_per_halving)).exp2())
+  positions[rng.weighted(weights) else panic("the newest choice has a weight of 1")]
 }

@@ -129,3 +129,40 @@ test "it falls silent if the only item left would make a run too long" {
   player.restart()
   expect player.positions(1) == [1]
 }
+
+// Counts the first steps that land on each position, in 7,000 new phrases.
+fn count_openings(edit player: Player) -> List<Int> {
+  var counts = List.filled(player.items.size, 0)
+  for number in 0..7000 {
+    player.restart()
+    step = player.next(u64(number)) else panic("the player fell silent")
+    counts[step.position] += 1
+  }
+
+  counts
+}
+
+fn is_near(count: Int, expected: Int) -> Bool { (count - expected).abs() <= 150 }
+
+test "with no half-life, all matches are equally likely" {
+  var player = player_of("abXabYabZab")
+  counts = count_openings(edit player)
+  expect [2, 5, 8].all(position => is_near(counts[position], 2333))
+}
+
+test "a match that's a half-life older is half as likely" {
+  var player = player_of("abXabYabZab", Preferences { recency_half_life: 3 })
+  counts = count_openings(edit player)
+  expect is_near(counts[2], 1000) and is_near(counts[5], 2000) and is_near(counts[8], 4000)
+}
+
+test "breaks favor recent items too" {
+  var player = player_of("xyz", Preferences { recency_half_life: 1 })
+  counts = count_openings(edit player)
+  expect is_near(counts[0], 1000) and is_near(counts[1], 2000) and is_near(counts[2], 4000)
+}
+
+test "a match that's thousands of half-lives old is still better than a break" {
+  var player = player_of("abX{"-".repeat(5000)}ab", Preferences { recency_half_life: 1 })
+  expect player.positions(1) == [2]
+}
