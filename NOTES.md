@@ -2,7 +2,7 @@
 
 ## Open questions
 - **What does "recency" prefer?** It's read as a taste for material that was learned lately. It could also mean avoiding what was played lately.
-- **Is a guiding label a wish or an order?** The spec calls it a preference, so the music goes on when no item has the label.
+- **Is a guiding label a wish or an order?** The spec calls it a preference, so by default it's never worth a break, and `:insist` makes it worth one. Either way, the music goes on when no item has the label.
 - **Does the item that a jump lands on count toward the run?** It does, which is the stricter reading. With a limit of 1, no two neighbors in the source are played in order.
 
 ## Rules that must always hold

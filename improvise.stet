@@ -14,6 +14,10 @@ import ./oracle { Oracle }
 pub type Positive = Int where it >= 1
 pub type Probability = F64 where 0.0 <= it <= 1.0
 
+// What to do when no copy or ordinary jump leads to the guiding label. `:prefer` plays another
+// label to avoid a break, and `:insist` makes the break.
+pub type Guidance = prefer | insist
+
 pub data Preferences {
   // How many keys have to match before the two ends of an ordinary jump.
   min_context: Size = 2,
@@ -24,6 +28,7 @@ pub data Preferences {
   // Makes jumps and breaks favor what was learned lately. Of two places to land, one that's this
   // many items older is half as likely. With none, they're all equally likely.
   recency_half_life: Positive? = none,
+  guidance: Guidance = :prefer,
 }
 
 // How the walk reached an item.
@@ -34,27 +39,43 @@ pub type Move = copy | jump | break
 
 // Positions count the items that were learned, from 0. `from` is the position that copying would
 // have played.
-pub data Step<Item: Copy + Owned> { item: Item, position: Size, from: Size, move: Move }
+pub data Step<Item: Copy + Owned, Label: Copy + Owned = Text> {
+  item: Item,
+  label: Label? = none,
+  position: Size,
+  from: Size,
+  move: Move,
+}
 
 // The source positions that were last played in a row, up to but not including `end`.
 data Run { end: Size, length: Size }
 
-pub type Improviser<Item: Copy + Owned, K: Key + Copy + Owned> {
+pub type Improviser<Item: Copy + Owned, K: Key + Copy + Owned, Label: Equal + Copy + Owned = Text> {
   // You can change these between any two steps.
   pub preferences: Preferences,
   pub readonly items: List<Item>,
+  pub readonly labels: List<Label?>,
   oracle: Oracle<K>,
   bans: Bans,
   run: Run?,
 }
 
-pub fn Improviser.new(preferences: Preferences = Preferences {}) -> Improviser<Item, K> {
-  Improviser { preferences, items: [], oracle: Oracle.new(), bans: Bans.new(), run: none }
+pub fn Improviser.new(preferences: Preferences = Preferences {}) -> Improviser<Item, K, Label> {
+  Improviser {
+    preferences,
+    items: [],
+    labels: [],
+    oracle: Oracle.new(),
+    bans: Bans.new(),
+    run: none,
+  }
 }
 
-// Adds an item to the end of the source, at any time. Items with equal keys count as alike.
-pub fn Improviser.learn(edit self, take item: Item, take key: K) {
+// Adds an item to the end of the source, at any time. Items with equal keys count as alike. A
+// label, such as a chord or a mood, lets you ask `next` for items of that kind.
+pub fn Improviser.learn(edit self, take item: Item, take key: K, take label: Label? = none) {
   @items.push(item)
+  @labels.push(label)
   @oracle.push(key)
 }
 
@@ -79,15 +100,16 @@ pub fn Improviser.is_banned(self, position: Size) -> Bool { @bans.has(position) 
 pub fn Improviser.restart(edit self) { @run = none }
 
 // Plays one item, or returns none if there's nothing that may be played. The same calls with the
-// same numbers give the same steps.
-pub fn Improviser.next(edit self, random_number: u64) -> Step<Item>? {
+// same numbers give the same steps. `guide` is the label that you'd like the item to have. If
+// nothing that may be played has it, the walk goes on without.
+pub fn Improviser.next(edit self, random_number: u64, guide: Label? = none) -> Step<Item, Label>? {
   var rng = random.new(random_number)
   run = @run else Run { end: @items.size, length: 0 }
-  position = try @choose(run, edit rng)
+  position = try @choose(run, guide, edit rng)
   move = @move_between(run.end, position)
 
   @run = Run { end: position + 1, length: if move == :copy { run.length + 1 } else { 1 } }
-  Step { item: @items[position], position, from: run.end, move }
+  Step { item: @items[position], label: @labels[position], position, from: run.end, move }
 }
 
 fn Improviser.move_between(self, from: Size, position: Size) -> Move {
@@ -95,32 +117,52 @@ fn Improviser.move_between(self, from: Size, position: Size) -> Move {
   if @oracle.contexts_match(from, position, @preferences.min_context) { :jump } else { :break }
 }
 
-fn Improviser.choose(self, run: Run, edit rng: random.Rng) -> Size? {
-  @choose_seamless(run, edit rng) else @choose_anywhere(run, edit rng)
+// Takes the best kind of step that's possible.
+fn Improviser.choose(self, run: Run, guide: Label?, edit rng: random.Rng) -> Size? {
+  if guide is none {
+    return @choose_seamless(run, none, edit rng) else @choose_anywhere(run, none, edit rng)
+  }
+
+  if @choose_seamless(run, guide, edit rng) is some(position) { return position }
+  compromise = match @preferences.guidance {
+    :prefer => @choose_seamless(run, none, edit rng) else @choose_anywhere(run, guide, edit rng)
+    :insist => @choose_anywhere(run, guide, edit rng) else @choose_seamless(run, none, edit rng)
+  }
+
+  compromise else @choose_anywhere(run, none, edit rng)
 }
 
 // Chooses between copying and an ordinary jump.
-fn Improviser.choose_seamless(self, run: Run, edit rng: random.Rng) -> Size? {
-  can_copy = run.length < @preferences.max_run and @can_play(run.end)
+fn Improviser.choose_seamless(self, run: Run, label: Label?, edit rng: random.Rng) -> Size? {
+  can_copy = run.length < @preferences.max_run and @can_play(run.end, label)
   if can_copy and rng.chance(@preferences.continuity) { return run.end }
 
   matches = @oracle.places_like(run.end, @preferences.min_context)
-  landing = @choose_landing(matches, run, edit rng)
+  landing = @choose_landing(matches, run, label, edit rng)
   if landing is none and can_copy { run.end } else { landing }
 }
 
-fn Improviser.choose_anywhere(self, run: Run, edit rng: random.Rng) -> Size? {
-  @choose_landing(List.filled_by(@items.size, position => Size(position)), run, edit rng)
+fn Improviser.choose_anywhere(self, run: Run, label: Label?, edit rng: random.Rng) -> Size? {
+  @choose_landing(List.filled_by(@items.size, position => Size(position)), run, label, edit rng)
 }
 
-fn Improviser.choose_landing(self, places: [Size], run: Run, edit rng: random.Rng) -> Size? {
+fn Improviser.choose_landing(
+  self,
+  places: [Size],
+  run: Run,
+  label: Label?,
+  edit rng: random.Rng,
+) -> Size? {
   // Landing at the end of the run would be copying by another name, and could pass the limit.
-  landings = places.filter(place => place != run.end and @can_play(place))
+  landings = places.filter(place => place != run.end and @can_play(place, label))
   choose_by_recency(landings, @preferences.recency_half_life, edit rng)
 }
 
-fn Improviser.can_play(self, position: Size) -> Bool {
-  position < @items.size and not @is_banned(position)
+// If `label` is none, any will do.
+fn Improviser.can_play(self, position: Size, label: Label?) -> Bool {
+  position < @items.size
+    and (label is none or @labels[position] == label)
+    and not @is_banned(position)
 }
 
 fn choose_by_recency(positions: [Size], half_life: Positive?, edit rng: random.Rng) -> Size? {

@@ -7,7 +7,7 @@ fn Improviser.positions(edit self, count: Size) -> List<Size> {
   @play(count).map(step => step.position)
 }
 
-fn Improviser.play(edit self, count: Size) -> List<Step<Item>> {
+fn Improviser.play(edit self, count: Size) -> List<Step<Item, Label>> {
   var rng = random.new(1)
   List.filled_by(count, _ => @next(rng.next()) else panic("the player fell silent"))
 }
@@ -165,4 +165,47 @@ test "breaks favor recent items too" {
 test "a match that's thousands of half-lives old is still better than a break" {
   var player = player_of("abX{"-".repeat(5000)}ab", Preferences { recency_half_life: 1 })
   expect player.positions(1) == [2]
+}
+
+// Each letter's label is the character at the same position in `labels`.
+fn labeled_player(letters: Str, labels: Str, guidance: Guidance) -> Player {
+  var player = Player.new(Preferences { continuity: 1.0, guidance })
+  for at, letter in letters.bytes { player.learn(letter, letter, labels[at..at + 1]) }
+  player
+}
+
+test "a guide chooses among the matches, and can cut a run short" {
+  var player = labeled_player("abXabYab", "..x..y..", each(Guidance.all))
+  expect player.next(u64(each(0..10)), guide: "x")?.position == 2
+  expect player.positions(2) == [3, 4]
+  expect player.next(0, guide: "x")
+    == Step<u8> { item: 'X', label: "x", position: 2, from: 5, move: :jump }
+}
+
+test "only insisting makes a break to reach a label" {
+  (guidance, position, move) = each((Guidance.prefer, 2, Move.jump), (:insist, 3, :break))
+  var player = labeled_player("abXYab", "...y..", guidance)
+  step = player.next(0, guide: "y")
+  expect step?.position == position and step?.move == move
+}
+
+test "a break that's needed anyway goes to the label" {
+  var player = labeled_player("abcdef", "...y..", each(Guidance.all))
+  expect player.next(u64(each(0..10)), guide: "y")?.position == 3
+}
+
+test "a label that's unknown or banned doesn't stop the walk" {
+  var player = labeled_player("abXYab", "...y..", each(Guidance.all))
+  player.ban(3, 4)
+  expect player.next(0, guide: each("y", "unknown"))?.position == 2
+}
+
+data Frame { name: Text, angles: List<F64> }
+type Mood = calm | alert
+
+test "items, keys and labels can be of the caller's own types" {
+  var player = Improviser<Frame, (Int, Text), Mood>.new()
+  player.learn(Frame { name: "sit", angles: [0.5] }, (0, "low"), :calm)
+  player.learn(Frame { name: "stand", angles: [1.5] }, (1, "high"), :alert)
+  expect player.next(0, guide: :alert)?.item == Frame { name: "stand", angles: [1.5] }
 }
