@@ -10,6 +10,7 @@ pub module
 import random
 import ./bans { Bans }
 import ./oracle { Oracle }
+import ./ruts { RutDetector }
 
 pub type Positive = Int where it >= 1
 pub type Probability = F64 where 0.0 <= it <= 1.0
@@ -29,6 +30,9 @@ pub data Preferences {
   // many items older is half as likely. With none, they're all equally likely.
   recency_half_life: Positive? = none,
   guidance: Guidance = :prefer,
+  // The walk is in a rut after this many steps in a row that each replay a position that was heard
+  // within as many steps. It then goes elsewhere, by a break if need be. With none, it stays.
+  patience: Positive? = 32,
 }
 
 // How the walk reached an item.
@@ -50,6 +54,9 @@ pub data Step<Item: Copy + Owned, Label: Copy + Owned = Text> {
 // The source positions that were last played in a row, up to but not including `end`.
 data Run { end: Size, length: Size }
 
+// What a search asks of a position, besides not being banned. If `label` is none, any will do.
+data Wish<Label: Copy + Owned> { label: Label?, must_be_fresh: Bool = false }
+
 pub type Improviser<Item: Copy + Owned, K: Key + Copy + Owned, Label: Equal + Copy + Owned = Text> {
   // You can change these between any two steps.
   pub preferences: Preferences,
@@ -57,6 +64,7 @@ pub type Improviser<Item: Copy + Owned, K: Key + Copy + Owned, Label: Equal + Co
   pub readonly labels: List<Label?>,
   oracle: Oracle<K>,
   bans: Bans,
+  ruts: RutDetector,
   run: Run?,
 }
 
@@ -67,6 +75,7 @@ pub fn Improviser.new(preferences: Preferences = Preferences {}) -> Improviser<I
     labels: [],
     oracle: Oracle.new(),
     bans: Bans.new(),
+    ruts: RutDetector.new(),
     run: none,
   }
 }
@@ -109,6 +118,7 @@ pub fn Improviser.next(edit self, random_number: u64, guide: Label? = none) -> S
   move = @move_between(run.end, position)
 
   @run = Run { end: position + 1, length: if move == :copy { run.length + 1 } else { 1 } }
+  @ruts.record(position, @preferences.patience)
   Step { item: @items[position], label: @labels[position], position, from: run.end, move }
 }
 
@@ -119,50 +129,63 @@ fn Improviser.move_between(self, from: Size, position: Size) -> Move {
 
 // Takes the best kind of step that's possible.
 fn Improviser.choose(self, run: Run, guide: Label?, edit rng: random.Rng) -> Size? {
+  anything = Wish<Label> { label: none }
   if guide is none {
-    return @choose_seamless(run, none, edit rng) else @choose_anywhere(run, none, edit rng)
+    return @choose_onward(run, anything, edit rng) else @choose_anywhere(run, anything, edit rng)
   }
 
-  if @choose_seamless(run, guide, edit rng) is some(position) { return position }
+  guided = Wish<Label> { label: guide }
+  if @choose_onward(run, guided, edit rng) is some(position) { return position }
   compromise = match @preferences.guidance {
-    :prefer => @choose_seamless(run, none, edit rng) else @choose_anywhere(run, guide, edit rng)
-    :insist => @choose_anywhere(run, guide, edit rng) else @choose_seamless(run, none, edit rng)
+    :prefer => @choose_onward(run, anything, edit rng) else @choose_anywhere(run, guided, edit rng)
+    :insist => @choose_anywhere(run, guided, edit rng) else @choose_onward(run, anything, edit rng)
   }
 
-  compromise else @choose_anywhere(run, none, edit rng)
+  compromise else @choose_anywhere(run, anything, edit rng)
+}
+
+// Chooses a seamless step, unless only a break leads out of a rut.
+fn Improviser.choose_onward(self, run: Run, wish: Wish<Label>, edit rng: random.Rng) -> Size? {
+  if @ruts.is_in_rut(@preferences.patience) {
+    fresh = Wish { ..wish, must_be_fresh: true }
+    way_out = @choose_seamless(run, fresh, edit rng) else @choose_anywhere(run, fresh, edit rng)
+    if way_out is not none { return way_out }
+  }
+
+  @choose_seamless(run, wish, edit rng)
 }
 
 // Chooses between copying and an ordinary jump.
-fn Improviser.choose_seamless(self, run: Run, label: Label?, edit rng: random.Rng) -> Size? {
-  can_copy = run.length < @preferences.max_run and @can_play(run.end, label)
+fn Improviser.choose_seamless(self, run: Run, wish: Wish<Label>, edit rng: random.Rng) -> Size? {
+  can_copy = run.length < @preferences.max_run and @can_play(run.end, wish)
   if can_copy and rng.chance(@preferences.continuity) { return run.end }
 
   matches = @oracle.places_like(run.end, @preferences.min_context)
-  landing = @choose_landing(matches, run, label, edit rng)
+  landing = @choose_landing(matches, run, wish, edit rng)
   if landing is none and can_copy { run.end } else { landing }
 }
 
-fn Improviser.choose_anywhere(self, run: Run, label: Label?, edit rng: random.Rng) -> Size? {
-  @choose_landing(List.filled_by(@items.size, position => Size(position)), run, label, edit rng)
+fn Improviser.choose_anywhere(self, run: Run, wish: Wish<Label>, edit rng: random.Rng) -> Size? {
+  @choose_landing(List.filled_by(@items.size, position => Size(position)), run, wish, edit rng)
 }
 
 fn Improviser.choose_landing(
   self,
   places: [Size],
   run: Run,
-  label: Label?,
+  wish: Wish<Label>,
   edit rng: random.Rng,
 ) -> Size? {
   // Landing at the end of the run would be copying by another name, and could pass the limit.
-  landings = places.filter(place => place != run.end and @can_play(place, label))
+  landings = places.filter(place => place != run.end and @can_play(place, wish))
   choose_by_recency(landings, @preferences.recency_half_life, edit rng)
 }
 
-// If `label` is none, any will do.
-fn Improviser.can_play(self, position: Size, label: Label?) -> Bool {
+fn Improviser.can_play(self, position: Size, wish: Wish<Label>) -> Bool {
   position < @items.size
-    and (label is none or @labels[position] == label)
+    and (wish.label is none or @labels[position] == wish.label)
     and not @is_banned(position)
+    and not (wish.must_be_fresh and @ruts.is_repeat(position, @preferences.patience))
 }
 
 fn choose_by_recency(positions: [Size], half_life: Positive?, edit rng: random.Rng) -> Size? {

@@ -63,7 +63,7 @@ test "continuity is the share of copies where a jump would also do" {
 }
 
 test "it jumps to every matching place, both earlier and later" {
-  var player = player_of("abXabYabZab", Preferences { continuity: 0.0 })
+  var player = player_of("abXabYabZab", Preferences { continuity: 0.0, patience: none })
   jumps = player.play(600).filter(step => step.move == :jump)
 
   // Nothing leads to the opening "ab", so no jump leaves from 2.
@@ -208,4 +208,29 @@ test "items, keys and labels can be of the caller's own types" {
   player.learn(Frame { name: "sit", angles: [0.5] }, (0, "low"), :calm)
   player.learn(Frame { name: "stand", angles: [1.5] }, (1, "high"), :alert)
   expect player.next(0, guide: :alert)?.item == Frame { name: "stand", angles: [1.5] }
+}
+
+test "it breaks out of a loop when its patience runs out" {
+  var player = player_of("abcdxyxy", Preferences { continuity: 1.0, patience: 4 })
+  expect player.positions(6) == [6, 7, 6, 7, 6, 7]
+  step = player.play(1)[0]
+  expect step.move == :break and step.position < 6
+}
+
+test "with no limit to its patience, it stays in a loop rather than break" {
+  var player = player_of("abcdxyxy", Preferences { patience: none })
+  expect player.play(200).all(step => step.position >= 6 and step.move != :break)
+}
+
+test "it leaves a rut by an ordinary jump if there is one" {
+  preferences = Preferences { continuity: 1.0, recency_half_life: 1, patience: 4 }
+  var player = player_of("xy{"-".repeat(100)}xyxy", preferences)
+  expect player.positions(6) == [104, 105, 104, 105, 104, 105]
+  expect player.next(0) == Step<u8> { item: '-', position: 2, from: 106, move: :jump }
+}
+
+test "a loop stays seamless when there's nowhere else to go" {
+  var player = player_of("abcdxyxy", Preferences { patience: 4 })
+  player.ban(0, 6)
+  expect player.play(200).all(step => step.move != :break)
 }
