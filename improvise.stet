@@ -130,18 +130,18 @@ fn Improviser.move_between(self, from: Size, position: Size) -> Move {
 // Takes the best kind of step that's possible.
 fn Improviser.choose(self, run: Run, guide: Label?, edit rng: random.Rng) -> Size? {
   anything = Wish<Label> { label: none }
-  if guide is none {
-    return @choose_onward(run, anything, edit rng) else @choose_anywhere(run, anything, edit rng)
+  if guide is not none {
+    guided = Wish<Label> { label: guide }
+    if @choose_onward(run, guided, edit rng) is some(position) { return position }
+    if @choose_anywhere(run, guided, edit rng) is some(after_break) {
+      return match @preferences.guidance {
+        :prefer => @choose_seamless(run, anything, edit rng) else after_break
+        :insist => after_break
+      }
+    }
   }
 
-  guided = Wish<Label> { label: guide }
-  if @choose_onward(run, guided, edit rng) is some(position) { return position }
-  compromise = match @preferences.guidance {
-    :prefer => @choose_onward(run, anything, edit rng) else @choose_anywhere(run, guided, edit rng)
-    :insist => @choose_anywhere(run, guided, edit rng) else @choose_onward(run, anything, edit rng)
-  }
-
-  compromise else @choose_anywhere(run, anything, edit rng)
+  @choose_onward(run, anything, edit rng) else @choose_anywhere(run, anything, edit rng)
 }
 
 // Chooses a seamless step, unless only a break leads out of a rut.

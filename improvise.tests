@@ -234,3 +234,9 @@ test "a loop stays seamless when there's nowhere else to go" {
   player.ban(0, 6)
   expect player.play(200).all(step => step.move != :break)
 }
+
+test "a rut is no reason to break away from the guiding label" {
+  var player = labeled_player("abc", "..y", each(Guidance.all))
+  player.preferences.patience = 2
+  for number in 0..20 { expect player.next(u64(number), guide: "y")?.position == 2 }
+}
