@@ -3,8 +3,15 @@
 // The edges are the positions where a ban starts or stops, in order. So a position is banned if an
 // odd number of them are at or before it.
 pub type Bans { edges: List<Size> }
+  claim every later in 0..@edges.size {
+    every earlier in 0..later { @edges[earlier] < @edges[later] }
+  }
 
-pub fn Bans.new() -> Bans { Bans { edges: [] } }
+pub fn Bans.new() -> Bans {
+  claim every position: Size { not result.has(position) }
+
+  Bans { edges: [] }
+}
 
 pub fn Bans.has(self, position: Size) -> Bool {
   is_odd(@edges.partition_point(edge => edge <= position))
@@ -13,6 +20,9 @@ pub fn Bans.has(self, position: Size) -> Bool {
 // Bans or allows the positions from `start` up to but not including `end`.
 pub fn Bans.set(edit self, start: Size, end: Size, is_banned: Bool) {
   require start <= end
+  claim every position: Size {
+    @has(position) == if start <= position < end { is_banned } else { (old self).has(position) }
+  }
 
   if start == end { return }
   before = @edges.partition_point(edge => edge < start)
