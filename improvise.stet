@@ -9,7 +9,7 @@ pub module
 
 import random
 import ./bans { Bans }
-import ./oracle { Oracle }
+import ./oracle { Oracle, have_same_context }
 import ./ruts { RutDetector }
 
 pub type Positive = Int where it >= 1
@@ -67,8 +67,13 @@ pub type Improviser<Item: Copy + Owned, K: Key + Copy + Owned, Label: Equal + Co
   ruts: RutDetector,
   run: Run?,
 }
+  claim @labels.size == @items.size and @oracle.keys.size == @items.size
+  claim if @run is some(run) { run.length <= run.end <= @items.size }
 
 pub fn Improviser.new(preferences: Preferences = Preferences {}) -> Improviser<Item, K, Label> {
+  claim result.items.is_empty() and result.run_length() == 0
+  claim every position: Size { not result.is_banned(position) }
+
   Improviser {
     preferences,
     items: [],
@@ -83,6 +88,11 @@ pub fn Improviser.new(preferences: Preferences = Preferences {}) -> Improviser<I
 // Adds an item to the end of the source, at any time. Items with equal keys count as alike. A
 // label, such as a chord or a mood, lets you ask `next` for items of that kind.
 pub fn Improviser.learn(edit self, take item: Item, take key: K, take label: Label? = none) {
+  claim identical(@items, old @items + [old item])
+  claim identical(@keys(), (old self).keys() + [old key])
+  claim identical(@labels, old @labels + [old label])
+  claim identical(self, Improviser { ..old self, items: @items, labels: @labels, oracle: @oracle })
+
   @items.push(item)
   @labels.push(label)
   @oracle.push(key)
@@ -92,6 +102,10 @@ pub fn Improviser.learn(edit self, take item: Item, take key: K, take label: Lab
 // yet. Their keys still count as context for a jump that lands just after them.
 pub fn Improviser.ban(edit self, start: Size, end: Size) {
   require start <= end
+  claim identical(self, Improviser { ..old self, bans: @bans })
+  claim every position: Size {
+    @is_banned(position) == ((old self).is_banned(position) or start <= position < end)
+  }
 
   @bans.set(start, end, true)
 }
@@ -99,6 +113,10 @@ pub fn Improviser.ban(edit self, start: Size, end: Size) {
 // Lets a range be played again, whichever bans covered it.
 pub fn Improviser.unban(edit self, start: Size, end: Size) {
   require start <= end
+  claim identical(self, Improviser { ..old self, bans: @bans })
+  claim every position: Size {
+    @is_banned(position) == ((old self).is_banned(position) and not (start <= position < end))
+  }
 
   @bans.set(start, end, false)
 }
@@ -106,12 +124,42 @@ pub fn Improviser.unban(edit self, start: Size, end: Size) {
 pub fn Improviser.is_banned(self, position: Size) -> Bool { @bans.has(position) }
 
 // Begins a new phrase. Like the first, it carries on from the end of the source, with a new run.
-pub fn Improviser.restart(edit self) { @run = none }
+pub fn Improviser.restart(edit self) {
+  claim identical(self, Improviser { ..old self, run: none })
+
+  @run = none
+}
 
 // Plays one item, or returns none if there's nothing that may be played. The same calls with the
 // same numbers give the same steps. `guide` is the label that you'd like the item to have. If
 // nothing that may be played has it, the walk goes on without.
 pub fn Improviser.next(edit self, random_number: u64, guide: Label? = none) -> Step<Item, Label>? {
+  claim identical(self, Improviser { ..old self, run: @run, ruts: @ruts })
+  claim if result is some(step) { (old self).may_play(step.position) }
+  claim if result is none {
+    identical(self, old self) and every position in 0..@items.size { not @may_play(position) }
+  }
+
+  claim if result is some(step) {
+    identical(step.item, @items[step.position]) and identical(step.label, @labels[step.position])
+  }
+
+  claim if result is some(step) {
+    step.from == (old self).place()
+      and @place() == step.position + 1
+      and @run_length() == (old self).run_length_with(step.position)
+  }
+
+  claim if result is some(step) {
+    if step.position == step.from {
+      step.move == :copy
+    } else if have_same_context(@keys(), step.from, step.position, @preferences.min_context) {
+      step.move == :jump
+    } else {
+      step.move == :break
+    }
+  }
+
   var rng = random.new(random_number)
   run = @run else Run { end: @items.size, length: 0 }
   position = try @choose(run, guide, edit rng)
@@ -196,4 +244,24 @@ fn choose_by_recency(positions: [Size], half_life: Positive?, edit rng: random.R
   newest = try positions.max()
   weights = positions.map(position => (F64(position - newest) / F64(items_per_halving)).exp2())
   positions[rng.weighted(weights) else panic("the newest choice has a weight of 1")]
+}
+
+// The claims above are written in terms of these definitions.
+
+pub spec fn Improviser.keys(self) -> [K] { @oracle.keys }
+
+// The position that copying would play next.
+pub spec fn Improviser.place(self) -> Int { @run?.end else @items.size }
+
+pub spec fn Improviser.run_length(self) -> Int { @run?.length else 0 }
+
+// How long the run would be if this position were played next.
+pub spec fn Improviser.run_length_with(self, position: Int) -> Int {
+  if position == @place() { @run_length() + 1 } else { 1 }
+}
+
+pub spec fn Improviser.may_play(self, position: Size) -> Bool {
+  position < @items.size
+    and not @is_banned(position)
+    and @run_length_with(position) <= @preferences.max_run
 }

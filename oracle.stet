@@ -61,6 +61,7 @@ fn add_transitions<K: Key + Copy + Owned>(
 // Says whether two places have the same `length` keys before them, by comparing those keys.
 pub fn Oracle.contexts_match(self, a: Size, b: Size, length: Size) -> Bool {
   require a <= @keys.size, b <= @keys.size
+  claim result == have_same_context(@keys, a, b, length)
 
   length <= min(a, b) and @keys[a - length..a] == @keys[b - length..b]
 }
@@ -83,4 +84,10 @@ pub fn Oracle.places_like(self, place: Size, length: Size) -> List<Size> {
   }
 
   found
+}
+
+pub spec fn have_same_context<K: Exact + Equal>(keys: [K], a: Int, b: Int, length: Int) -> Bool {
+  length <= a <= keys.size
+    and length <= b <= keys.size
+    and every back in 1..=length { keys[a - back] == keys[b - back] }
 }
