@@ -7,6 +7,9 @@
 
 pub module
 
+// A panic would stop the host's performance, so every index is proved.
+must only panic explicitly
+
 import random
 import ./bans { Bans }
 import ./oracle { Oracle, have_same_context }
@@ -161,71 +164,78 @@ pub fn Improviser.next(edit self, random_number: u64, guide: Label? = none) -> S
   }
 
   var rng = random.new(random_number)
-  run = @run else Run { end: @items.size, length: 0 }
-  position = try @choose(run, guide, edit rng)
-  move = @move_between(run.end, position)
+  run = @current_run()
+  position = try @choose(guide, edit rng)
+  move = @move_to(position)
 
   @run = Run { end: position + 1, length: if move == :copy { run.length + 1 } else { 1 } }
   @ruts.record(position, @preferences.patience)
   Step { item: @items[position], label: @labels[position], position, from: run.end, move }
 }
 
-fn Improviser.move_between(self, from: Size, position: Size) -> Move {
+// A phrase that hasn't begun waits at the end of the source, however much more is learned.
+fn Improviser.current_run(self) -> Run { @run else Run { end: @items.size, length: 0 } }
+
+fn Improviser.move_to(self, position: Size) -> Move {
+  require position < @items.size
+
+  from = @current_run().end
   if position == from { return :copy }
   if @oracle.contexts_match(from, position, @preferences.min_context) { :jump } else { :break }
 }
 
 // Takes the best kind of step that's possible.
-fn Improviser.choose(self, run: Run, guide: Label?, edit rng: random.Rng) -> Size? {
+fn Improviser.choose(self, guide: Label?, edit rng: random.Rng) -> Size? {
   anything = Wish<Label> { label: none }
   if guide is not none {
     guided = Wish<Label> { label: guide }
-    if @choose_onward(run, guided, edit rng) is some(position) { return position }
-    if @choose_anywhere(run, guided, edit rng) is some(after_break) {
+    if @choose_onward(guided, edit rng) is some(position) { return position }
+    if @choose_anywhere(guided, edit rng) is some(after_break) {
       return match @preferences.guidance {
-        :prefer => @choose_seamless(run, anything, edit rng) else after_break
+        :prefer => @choose_seamless(anything, edit rng) else after_break
         :insist => after_break
       }
     }
   }
 
-  @choose_onward(run, anything, edit rng) else @choose_anywhere(run, anything, edit rng)
+  @choose_onward(anything, edit rng) else @choose_anywhere(anything, edit rng)
 }
 
 // Chooses a seamless step, unless only a break leads out of a rut.
-fn Improviser.choose_onward(self, run: Run, wish: Wish<Label>, edit rng: random.Rng) -> Size? {
+fn Improviser.choose_onward(self, wish: Wish<Label>, edit rng: random.Rng) -> Size? {
   if @ruts.is_in_rut(@preferences.patience) {
     fresh = Wish { ..wish, must_be_fresh: true }
-    way_out = @choose_seamless(run, fresh, edit rng) else @choose_anywhere(run, fresh, edit rng)
+    way_out = @choose_seamless(fresh, edit rng) else @choose_anywhere(fresh, edit rng)
     if way_out is not none { return way_out }
   }
 
-  @choose_seamless(run, wish, edit rng)
+  @choose_seamless(wish, edit rng)
 }
 
 // Chooses between copying and an ordinary jump.
-fn Improviser.choose_seamless(self, run: Run, wish: Wish<Label>, edit rng: random.Rng) -> Size? {
+fn Improviser.choose_seamless(self, wish: Wish<Label>, edit rng: random.Rng) -> Size? {
+  run = @current_run()
   can_copy = run.length < @preferences.max_run and @can_play(run.end, wish)
   if can_copy and rng.chance(@preferences.continuity) { return run.end }
 
   matches = @oracle.places_like(run.end, @preferences.min_context)
-  landing = @choose_landing(matches, run, wish, edit rng)
+  landing = @choose_landing(matches, wish, edit rng)
   if landing is none and can_copy { run.end } else { landing }
 }
 
-fn Improviser.choose_anywhere(self, run: Run, wish: Wish<Label>, edit rng: random.Rng) -> Size? {
-  @choose_landing(List.filled_by(@items.size, position => Size(position)), run, wish, edit rng)
+fn Improviser.choose_anywhere(self, wish: Wish<Label>, edit rng: random.Rng) -> Size? {
+  @choose_landing(List.filled_by(@items.size, position => Size(position)), wish, edit rng)
 }
 
 fn Improviser.choose_landing(
   self,
   places: [Size],
-  run: Run,
   wish: Wish<Label>,
   edit rng: random.Rng,
 ) -> Size? {
   // Landing at the end of the run would be copying by another name, and could pass the limit.
-  landings = places.filter(place => place != run.end and @can_play(place, wish))
+  from = @current_run().end
+  landings = places.filter(place => place != from and @can_play(place, wish))
   choose_by_recency(landings, @preferences.recency_half_life, edit rng)
 }
 

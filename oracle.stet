@@ -21,6 +21,9 @@ pub type Oracle<K: Key + Copy + Owned> {
   // order of length. A length includes the key. The step to the next place is implied by `keys`.
   transitions: Map<(Size, K), List<Link>>,
 }
+  claim links_lead_back(@states, @keys.size)
+  claim every state in @states { state.children.all(child => child <= @keys.size) }
+  claim targets_fit(@transitions, @keys.size)
 
 pub fn Oracle.new() -> Oracle<K> {
   Oracle { keys: [], states: [State { suffix: Link { place: 0, length: 0 } }], transitions: Map() }
@@ -41,8 +44,19 @@ fn add_transitions<K: Key + Copy + Owned>(
   states: [State],
   key: K,
 ) -> Link {
+  proved require links_lead_back(states, keys.size) and targets_fit(transitions, keys.size)
+  claim result.length <= result.place <= keys.size
+  claim targets_fit(transitions, keys.size + 1)
+
   var place = keys.size
   while place > 0 {
+    invariant place <= keys.size and targets_fit(transitions, keys.size + 1)
+    invariant every (from, _), targets in transitions {
+      if from < place { targets.all(target => target.place <= keys.size) }
+    }
+
+    decreases place
+
     length = states[place].suffix.length + 1
     place = states[place].suffix.place
     if keys[place] == key { return Link { place: place + 1, length } }
@@ -71,10 +85,16 @@ pub fn Oracle.places_like(self, place: Size, length: Size) -> List<Size> {
   require place <= @keys.size
 
   var first = place
-  while first > 0 and @states[first].suffix.length >= length { first = @states[first].suffix.place }
+  while first > 0 and @states[first].suffix.length >= length {
+    decreases first
+
+    first = @states[first].suffix.place
+  }
 
   var found: List<Size> = [first], visited = 0
   while visited < found.size {
+    invariant found.all(other => other <= @keys.size)
+
     parent = found[visited]
     for child in @states[parent].children {
       if @states[child].suffix.length >= length { found.push(child) }
@@ -90,4 +110,19 @@ pub spec fn have_same_context<K: Exact + Equal>(keys: [K], a: Int, b: Int, lengt
   length <= a <= keys.size
     and length <= b <= keys.size
     and every back in 1..=length { keys[a - back] == keys[b - back] }
+}
+
+spec fn links_lead_back(states: [State], last_place: Int) -> Bool {
+  states.size == last_place + 1 and every place in 1..states.size {
+    states[place].suffix.length <= states[place].suffix.place < place
+  }
+}
+
+spec fn targets_fit<K: Key + Copy + Owned>(
+  transitions: Map<(Size, K), List<Link>>,
+  last_place: Int,
+) -> Bool {
+  every _, targets in transitions {
+    targets.all(target => target.length <= target.place <= last_place)
+  }
 }

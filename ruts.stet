@@ -1,14 +1,14 @@
 // Notices when a walk is going round in a small circle. Jumps alone may never lead out of one: a
 // source that ends in "xyxy", and has no other "xy", can only go on with "xy" again.
 
-pub type RutDetector { step_count: Int, last_played_at: Map<Size, Int>, repeats_in_a_row: Int }
+pub type RutDetector { step_count: Size, last_played_at: Map<Size, Size>, repeats_in_a_row: Size }
 
 pub fn RutDetector.new() -> RutDetector {
   RutDetector { step_count: 0, last_played_at: Map(), repeats_in_a_row: 0 }
 }
 
 pub fn RutDetector.record(edit self, position: Size, patience: Int?) {
-  @repeats_in_a_row = if @is_repeat(position, patience) { @repeats_in_a_row + 1 } else { 0 }
+  if @is_repeat(position, patience) { @repeats_in_a_row += 1 } else { @repeats_in_a_row = 0 }
   @last_played_at[position] = @step_count
   @step_count += 1
 }
