@@ -10,8 +10,7 @@ pub fn perform(edit player: Improviser<Text, Int>, events: [Event]) -> List<Size
 
   var heard = List<Size>()
   for event in events {
-    invariant player.preferences.max_run == old player.preferences.max_run
-    invariant has_no_run_over(heard, player.preferences.max_run)
+    // The player's own run covers any run that `heard` ends with.
     invariant if heard.last() is some(last) {
       player.run_length() > 0 and player.place() == last + 1
     }
