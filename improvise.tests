@@ -240,3 +240,22 @@ test "a rut is no reason to break away from the guiding label" {
   player.preferences.patience = 2
   for number in 0..20 { expect player.next(u64(number), guide: "y")?.position == 2 }
 }
+
+test "it matches a very long context in a large source" {
+  var rng = random.new(1), passage = ""
+  for _ in 0..30_000 { passage.add("{rng.below(4)}") }
+  var player = player_of("x{passage}y{passage}", Preferences { min_context: 30_000 })
+  expect player.next(0) == Step<u8> { item: 'y', position: 30_001, from: 60_002, move: :jump }
+
+  player.preferences.min_context += 1
+  player.restart()
+  expect player.next(0)?.move == :break
+}
+
+unique type Clip { name: Text }
+
+test "an item that can't be copied can be shared" {
+  var player = Improviser<Frozen<Clip>, Int>.new()
+  player.learn(Frozen.of(Clip { name: "rain" }), 0)
+  expect player.play(2).all(step => step.item.name == "rain")
+}
