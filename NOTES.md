@@ -13,3 +13,13 @@
 4. Nothing in a range that I banned is played.
 5. Each item is the one that I fed in at the position that comes with it.
 6. It keeps playing for as long as there's anything that these rules allow.
+
+## Other rules
+- Banned items still count as context, so a jump can land just after a banned range.
+- A jump's context is that of the two places in the source. Just after a break, not all of it has been heard.
+- A place with fewer than `min_context` items before it matches nothing. With a `min_context` of 0, everything matches.
+- A break may land on any position that may be played, including the one that was just played. It lands on the guiding label if any such position has it.
+- Bans and the run limit outrank the guiding label, which outranks patience and continuity. Recency only weighs the choices that are left, and never causes a break.
+- Lowering `max_run` to the length of the current run, or below it, ends that run at the next step.
+- A restart forgets the current run, so a new phrase may begin with the item after the last one played. It keeps the source, the bans and what was played lately.
+- Nothing that was learned is ever forgotten.

@@ -1,3 +1,76 @@
 # improvise
 
-A Stet package that continues any sequence in its own style. SPEC.md describes it.
+A Stet package that continues any sequence in its own style, for a musical accompanist, an idle animation or an ambient soundtrack. You feed it items, each with a key that says which count as alike. It copies from them for a while, and then jumps to another place where the same keys have just gone by. It can go on learning while it plays.
+
+Add it with `stet add DIR local/improvise`, where DIR is this folder.
+
+```stet
+import random
+import local/improvise { Improviser, Preferences }
+
+fn main() {
+  // The items are MIDI pitches, and the key makes notes an octave apart count as alike.
+  var player = Improviser<Int, Int>.new(Preferences { min_context: 2, max_run: 4 })
+  for pitch in [60, 62, 64, 60, 72, 74, 76, 77, 79, 64, 65, 67, 60, 62] {
+    player.learn(pitch, pitch % 12)
+  }
+
+  var rng = random.new(1)
+  for _ in 0..12 {
+    step = player.next(rng.next()) else break
+    Console.print("{step.item} from position {step.position}, by a {step.move.name}")
+  }
+}
+```
+
+demo/main.stet varies the "Ode to Joy" with chord labels, a ban and live input. Build it with `stet build demo/main.stet -o tmp/demo`, and run `tmp/demo 7`, where 7 is any seed.
+
+## Calls
+
+An `Improviser<Item, Key, Label>` takes your own types, and `Label` is Text if you leave it out. Each step holds a copy of its item, so wrap items in `Frozen` if they're large or can't be copied. Positions count the learned items from 0.
+
+| Call | What it does |
+|-|-|
+| `learn(item, key)`, `learn(item, key, label)` | Adds an item to the end of the source. A label might be a chord or a mood. |
+| `next(number)`, `next(number, guide: label)` | Plays one item, given a random u64. The same calls give the same steps. It returns none if nothing may be played. |
+| `ban(start, end)`, `unban(start, end)` | Bans or allows the positions from `start` up to but not including `end`, learned yet or not. `start` can't be after `end`. |
+| `restart()` | Begins a new phrase. Like the first, it carries on from the end of the source, so use it to answer what was just fed in. |
+| `items`, `labels`, `is_banned(position)` | Read back what you gave it. |
+
+A step has the `item`, its `label`, its source `position`, the position that copying would have played (`from`), and its `move`:
+
+- `:copy` is the next item in the source.
+- `:jump` lands where the `min_context` keys before `position` match those before `from`.
+- `:break` is any other jump. You may want to hide its seam with a pause or a fade.
+
+## Preferences
+
+You can change `player.preferences` between any two steps.
+
+| Field | Default | Meaning |
+|-|-|-|
+| `min_context` | 2 | How many keys have to match for a jump. More gives smoother jumps, but fewer of them, and so more breaks. |
+| `max_run` | 16 | The most items that a phrase plays in their source order, counting the one that a jump lands on. |
+| `continuity` | 0.8 | The chance of copying when a jump would also do. |
+| `recency_half_life` | none | Favors what was learned lately: a place that's this many items older is half as likely to be landed on. |
+| `guidance` | `:prefer` | If no copy or jump leads to the guiding label, `:prefer` plays another label, and `:insist` makes a break. |
+| `patience` | 32 | After this many steps in a row that each replay a position heard within as many steps, the walk goes elsewhere, by a break if need be. With none it stays. |
+
+## How it works, and how fast
+
+The index is a factor oracle, built one item at a time in linear space. It keeps a few more transitions than the textbook's, which overlooks some repeats.
+
+A step costs at worst a few passes over the source. In bench/main.stet, with 10,000 items, steps took under 0.1 ms on average. With a million, learning them all took under a second and about 230 MB, and the slowest step took about 40 ms.
+
+## What's proved
+
+- A step is marked as a jump exactly when it leaves the source's order and the preceding keys match, and any other such step is marked as a break. This doesn't rest on the oracle, since the keys are compared on every jump.
+- No run within a phrase is longer than `max_run`, whatever is learned or banned meanwhile.
+- A banned position is never played, and `ban` and `unban` change exactly their range.
+- A step's item and label are the ones that were learned at its position.
+- `next` returns none only if every position is banned or would make the run too long.
+- No index is out of range.
+
+The package is generic, and these proofs are checked for the types that this project uses.
+
+These are only tested: that the oracle finds every matching place, that its search ends, that there's no needless break, that the same numbers give the same steps, and that continuity, recency, labels and patience steer the walk as described. The ranges of preferences and bans are checked at run time, where your own code doesn't prove them.
