@@ -21,5 +21,5 @@
 - A break may land on any position that may be played, including the one that was just played. It lands on the guiding label if any such position has it.
 - Bans and the run limit outrank the guiding label, which outranks patience and continuity. Recency only weighs the choices that are left, and never causes a break.
 - Lowering `max_run` to the length of the current run, or below it, ends that run at the next step.
-- A restart forgets the current run, so a new phrase may begin with the item after the last one played. It keeps the source, the bans and what was played lately.
+- A restart only moves the walk to the end of the source. If the new phrase begins with the item after the last one played, that's still the same run.
 - Nothing that was learned is ever forgotten.

@@ -50,7 +50,7 @@ You can change `player.preferences` between any two steps.
 | Field | Default | Meaning |
 |-|-|-|
 | `min_context` | 2 | How many keys have to match for a jump. More gives smoother jumps, but fewer of them, and so more breaks. |
-| `max_run` | 16 | The most items that a phrase plays in their source order, counting the one that a jump lands on. |
+| `max_run` | 16 | The most items that are played in their source order, counting the one that a jump lands on. |
 | `continuity` | 0.8 | The chance of copying when a jump would also do. |
 | `recency_half_life` | none | Favors what was learned lately: a place that's this many items older is half as likely to be landed on. |
 | `guidance` | `:prefer` | If no copy or jump leads to the guiding label, `:prefer` plays another label, and `:insist` makes a break. |
@@ -65,7 +65,7 @@ A step costs at worst a few passes over the source. In bench/main.stet, with 10,
 ## What's proved
 
 - A step is marked as a jump exactly when it leaves the source's order and the preceding keys match, and any other such step is marked as a break. This doesn't rest on the oracle, since the keys are compared on every jump.
-- No run within a phrase is longer than `max_run`, whatever is learned or banned meanwhile.
+- No run is longer than `max_run`, whatever is learned or banned meanwhile, and even across a restart.
 - A banned position is never played, and `ban` and `unban` change exactly their range.
 - A step's item and label are the ones that were learned at its position.
 - `next` returns none only if every position is banned or would make the run too long.

@@ -57,7 +57,7 @@ pub data Step<Item: Copy + Owned, Label: Copy + Owned = Text> {
 // The source positions that were last played in a row, up to but not including `end`.
 data Run { end: Size, length: Size }
 
-// What a search asks of a position, besides not being banned. If `label` is none, any will do.
+// What a search asks of a position, besides that it may be played. If `label` is none, any will do.
 data Wish<Label: Copy + Owned> { label: Label?, must_be_fresh: Bool = false }
 
 pub type Improviser<Item: Copy + Owned, K: Key + Copy + Owned, Label: Equal + Copy + Owned = Text> {
@@ -68,10 +68,11 @@ pub type Improviser<Item: Copy + Owned, K: Key + Copy + Owned, Label: Equal + Co
   oracle: Oracle<K>,
   bans: Bans,
   ruts: RutDetector,
-  run: Run?,
+  run: Run,
+  is_new_phrase: Bool,
 }
   claim @labels.size == @items.size and @oracle.keys.size == @items.size
-  claim if @run is some(run) { run.length <= run.end <= @items.size }
+  claim @run.length <= @run.end <= @items.size
 
 pub fn Improviser.new(preferences: Preferences = Preferences {}) -> Improviser<Item, K, Label> {
   claim result.items.is_empty() and result.run_length() == 0
@@ -84,7 +85,8 @@ pub fn Improviser.new(preferences: Preferences = Preferences {}) -> Improviser<I
     oracle: Oracle.new(),
     bans: Bans.new(),
     ruts: RutDetector.new(),
-    run: none,
+    run: Run { end: 0, length: 0 },
+    is_new_phrase: true,
   }
 }
 
@@ -126,18 +128,24 @@ pub fn Improviser.unban(edit self, start: Size, end: Size) {
 
 pub fn Improviser.is_banned(self, position: Size) -> Bool { @bans.has(position) }
 
-// Begins a new phrase. Like the first, it carries on from the end of the source, with a new run.
+// Begins a new phrase. Like the first, it carries on from the end of the source.
 pub fn Improviser.restart(edit self) {
-  claim identical(self, Improviser { ..old self, run: none })
+  claim identical(self, Improviser { ..old self, is_new_phrase: true })
 
-  @run = none
+  @is_new_phrase = true
 }
 
 // Plays one item, or returns none if there's nothing that may be played. The same calls with the
 // same numbers give the same steps. `guide` is the label that you'd like the item to have. If
 // nothing that may be played has it, the walk goes on without.
 pub fn Improviser.next(edit self, random_number: u64, guide: Label? = none) -> Step<Item, Label>? {
-  claim identical(self, Improviser { ..old self, run: @run, ruts: @ruts })
+  claim identical(self, Improviser {
+    ..old self,
+    run: @run,
+    is_new_phrase: @is_new_phrase,
+    ruts: @ruts,
+  })
+
   claim if result is some(step) { (old self).may_play(step.position) }
   claim if result is none {
     identical(self, old self) and every position in 0..@items.size { not @may_play(position) }
@@ -150,6 +158,7 @@ pub fn Improviser.next(edit self, random_number: u64, guide: Label? = none) -> S
   claim if result is some(step) {
     step.from == (old self).place()
       and @place() == step.position + 1
+      and @run_end() == step.position + 1
       and @run_length() == (old self).run_length_with(step.position)
   }
 
@@ -164,22 +173,26 @@ pub fn Improviser.next(edit self, random_number: u64, guide: Label? = none) -> S
   }
 
   var rng = random.new(random_number)
-  run = @current_run()
   position = try @choose(guide, edit rng)
+  from = @place()
   move = @move_to(position)
 
-  @run = Run { end: position + 1, length: if move == :copy { run.length + 1 } else { 1 } }
+  @run = Run { end: position + 1, length: if position == @run.end { @run.length + 1 } else { 1 } }
+  @is_new_phrase = false
   @ruts.record(position, @preferences.patience)
-  Step { item: @items[position], label: @labels[position], position, from: run.end, move }
+  Step { item: @items[position], label: @labels[position], position, from, move }
 }
 
-// A phrase that hasn't begun waits at the end of the source, however much more is learned.
-fn Improviser.current_run(self) -> Run { @run else Run { end: @items.size, length: 0 } }
+// The position that copying would play next. A new phrase waits at the end of the source, however
+// much more is learned.
+fn Improviser.place(self) -> Size {
+  if @is_new_phrase { @items.size } else { @run.end }
+}
 
 fn Improviser.move_to(self, position: Size) -> Move {
   require position < @items.size
 
-  from = @current_run().end
+  from = @place()
   if position == from { return :copy }
   if @oracle.contexts_match(from, position, @preferences.min_context) { :jump } else { :break }
 }
@@ -214,13 +227,13 @@ fn Improviser.choose_onward(self, wish: Wish<Label>, edit rng: random.Rng) -> Si
 
 // Chooses between copying and an ordinary jump.
 fn Improviser.choose_seamless(self, wish: Wish<Label>, edit rng: random.Rng) -> Size? {
-  run = @current_run()
-  can_copy = run.length < @preferences.max_run and @can_play(run.end, wish)
-  if can_copy and rng.chance(@preferences.continuity) { return run.end }
+  from = @place()
+  can_copy = @can_play(from, wish)
+  if can_copy and rng.chance(@preferences.continuity) { return from }
 
-  matches = @oracle.places_like(run.end, @preferences.min_context)
+  matches = @oracle.places_like(from, @preferences.min_context)
   landing = @choose_landing(matches, wish, edit rng)
-  if landing is none and can_copy { run.end } else { landing }
+  if landing is none and can_copy { from } else { landing }
 }
 
 fn Improviser.choose_anywhere(self, wish: Wish<Label>, edit rng: random.Rng) -> Size? {
@@ -233,8 +246,7 @@ fn Improviser.choose_landing(
   wish: Wish<Label>,
   edit rng: random.Rng,
 ) -> Size? {
-  // Landing at the end of the run would be copying by another name, and could pass the limit.
-  from = @current_run().end
+  from = @place()
   landings = places.filter(place => place != from and @can_play(place, wish))
   choose_by_recency(landings, @preferences.recency_half_life, edit rng)
 }
@@ -243,6 +255,7 @@ fn Improviser.can_play(self, position: Size, wish: Wish<Label>) -> Bool {
   position < @items.size
     and (wish.label is none or @labels[position] == wish.label)
     and not @is_banned(position)
+    and (position != @run.end or @run.length < @preferences.max_run)
     and not (wish.must_be_fresh and @ruts.is_repeat(position, @preferences.patience))
 }
 
@@ -260,14 +273,13 @@ fn choose_by_recency(positions: [Size], half_life: Positive?, edit rng: random.R
 
 pub spec fn Improviser.keys(self) -> [K] { @oracle.keys }
 
-// The position that copying would play next.
-pub spec fn Improviser.place(self) -> Int { @run?.end else @items.size }
+pub spec fn Improviser.run_end(self) -> Int { @run.end }
 
-pub spec fn Improviser.run_length(self) -> Int { @run?.length else 0 }
+pub spec fn Improviser.run_length(self) -> Int { @run.length }
 
 // How long the run would be if this position were played next.
 pub spec fn Improviser.run_length_with(self, position: Int) -> Int {
-  if position == @place() { @run_length() + 1 } else { 1 }
+  if position == @run_end() { @run_length() + 1 } else { 1 }
 }
 
 pub spec fn Improviser.may_play(self, position: Size) -> Bool {

@@ -86,6 +86,17 @@ test "after a restart it answers the latest input" {
   expect player.next(0) == Step<u8> { item: 'a', position: 5, from: 9, move: :jump }
 }
 
+test "answering every input doesn't get around the run limit" {
+  var player = player_of("abcdefgha", Preferences { max_run: 3 }), heard = List<Size>()
+  for letter in ["b", "c", "d", "e"] {
+    teach(edit player, letter)
+    player.restart()
+    heard += player.positions(1)
+  }
+
+  expect heard[..3] == [2, 3, 4] and heard[3] != 5
+}
+
 test "the same numbers give the same steps" {
   var first = player_of("abracadabra"), second = player_of("abracadabra")
   expect first.play(100) == second.play(100)
@@ -127,6 +138,8 @@ test "it falls silent if the only item left would make a run too long" {
   player.ban(0, 1)
   expect player.next(0) is none
   player.restart()
+  expect player.next(0) is none
+  player.preferences.max_run = 2
   expect player.positions(1) == [1]
 }
 

@@ -1,7 +1,8 @@
-// A law about a whole phrase, as a listener would check it. This file is only here for its proof.
+// A law about a whole performance, as a listener would check it. This file is only here for its
+// proof.
 import ./improvise { Improviser }
 
-pub type Event = learn(Text, Int) | ban(Size, Size) | unban(Size, Size) | play(u64, Text?)
+pub type Event = learn(Text, Int) | ban(Size, Size) | unban(Size, Size) | restart | play(u64, Text?)
 
 // Returns the positions that were played. The claim looks only at those, and not at the player's
 // own count of its run.
@@ -12,7 +13,7 @@ pub fn perform(edit player: Improviser<Text, Int>, events: [Event]) -> List<Size
   for event in events {
     // The player's own run covers any run that `heard` ends with.
     invariant if heard.last() is some(last) {
-      player.run_length() > 0 and player.place() == last + 1
+      player.run_length() > 0 and player.run_end() == last + 1
     }
 
     invariant every start in 0..heard.size {
@@ -23,6 +24,7 @@ pub fn perform(edit player: Improviser<Text, Int>, events: [Event]) -> List<Size
       :learn(item, key) => player.learn(item, key)
       :ban(start, end) => player.ban(start, end)
       :unban(start, end) => player.unban(start, end)
+      :restart => player.restart()
       :play(number, guide) => if player.next(number, guide) is some(step) {
         heard.push(step.position)
       }

@@ -8,12 +8,12 @@ data Entry { item: Text, key: Int, label: Int? }
 data Judge {
   source: List<Entry> = [],
   banned: Set<Int> = Set(),
-  // The positions that have been played since the last restart.
-  phrase: List<Int> = [],
+  heard: List<Int> = [],
+  has_restarted: Bool = false,
 }
 
 fn Judge.place(self) -> Int {
-  if @phrase.last() is some(position) { position + 1 } else { @source.size }
+  if @heard.last() is some(position) and not @has_restarted { position + 1 } else { @source.size }
 }
 
 fn Judge.matches(self, position: Int, length: Int) -> Bool {
@@ -27,7 +27,7 @@ fn Judge.matches(self, position: Int, length: Int) -> Bool {
 
 fn Judge.run_length_with(self, position: Int) -> Int {
   var length = 1
-  while @phrase.get(@phrase.size - length) == position - length { length += 1 }
+  while @heard.get(@heard.size - length) == position - length { length += 1 }
   length
 }
 
@@ -60,7 +60,8 @@ fn Judge.hear(edit self, played: Step<Text, Int>?, guide: Int?, preferences: Pre
     expect (step.move == :break) == (seamless.is_empty() or must_break_to_label)
   }
 
-  @phrase.push(step.position)
+  @heard.push(step.position)
+  @has_restarted = false
 }
 
 fn random_preferences(edit rng: random.Rng) -> Preferences {
@@ -90,7 +91,7 @@ test "every step keeps the rules while the source, bans and preferences change" 
       0 => player.preferences = random_preferences(edit rng)
       1 => {
         player.restart()
-        judge.phrase.clear()
+        judge.has_restarted = true
       }
       2..=5 => {
         start = rng.below(judge.source.size + 2)
