@@ -4,6 +4,7 @@
 - **What does "recency" prefer?** It's read as a taste for material that was learned lately. It could also mean avoiding what was played lately, and `patience` does some of that.
 - **Is freshness worth a break?** Some sources end in a loop that no ordinary jump leaves. By default the walk breaks out after 32 repeated steps, and `patience: none` turns that off.
 - **Is a guiding label a wish or an order?** The spec calls it a preference, so by default it's never worth a break, and `:insist` makes it worth one. Either way, the music goes on when no item has the label.
+- **Should a preferred label hold the walk in a rut?** It can, since it outranks patience and is never worth a break. If the loop has the label and no seamless way out does, the walk stays for as long as you ask for that label. The exception is a rut that only a break leaves anyway: that break is made if it can land on the label, outside the loop. `:insist` makes such a break whenever no seamless way out has the label.
 - **Does the item that a jump lands on count toward the run?** It does, which is the stricter reading. With a limit of 1, no two neighbors in the source are played in order.
 
 ## Rules that must always hold
@@ -20,6 +21,8 @@
 - A place with fewer than `min_context` items before it matches nothing. With a `min_context` of 0, everything matches.
 - A break may land on any position that may be played, including the one that was just played. It lands on the guiding label if any such position has it.
 - Bans and the run limit outrank the guiding label, which outranks patience and continuity. Recency only weighs the choices that are left, and never causes a break.
+- If no copy or jump leads to a preferred label, a rut is still left by any seamless way out.
+- A repeat is judged by the `patience` in force when it's played, so a step with none starts the count again. A restart doesn't.
 - Lowering `max_run` to the length of the current run, or below it, ends that run at the next step.
 - A restart only moves the walk to the end of the source. If the new phrase begins with the item after the last one played, that's still the same run.
 - Nothing that was learned is ever forgotten.

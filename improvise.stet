@@ -204,10 +204,9 @@ fn Improviser.choose(self, guide: Label?, edit rng: random.Rng) -> Size? {
     guided = Wish<Label> { label: guide }
     if @choose_onward(guided, edit rng) is some(position) { return position }
     if @choose_anywhere(guided, edit rng) is some(after_break) {
-      return match @preferences.guidance {
-        :prefer => @choose_seamless(anything, edit rng) else after_break
-        :insist => after_break
-      }
+      if @preferences.guidance == :insist { return after_break }
+      if @choose_exit(anything, edit rng) is some(position) { return position }
+      return @choose_seamless(anything, edit rng) else after_break
     }
   }
 
@@ -216,13 +215,28 @@ fn Improviser.choose(self, guide: Label?, edit rng: random.Rng) -> Size? {
 
 // Chooses a seamless step, unless only a break leads out of a rut.
 fn Improviser.choose_onward(self, wish: Wish<Label>, edit rng: random.Rng) -> Size? {
-  if @ruts.is_in_rut(@preferences.patience) {
-    fresh = Wish { ..wish, must_be_fresh: true }
-    way_out = @choose_seamless(fresh, edit rng) else @choose_anywhere(fresh, edit rng)
-    if way_out is not none { return way_out }
+  if @choose_exit(wish, edit rng) is some(position) { return position }
+  if @choose_break_out(wish, edit rng) is some(position) { return position }
+  @choose_seamless(wish, edit rng)
+}
+
+// Chooses a seamless way out of a rut, if the walk is in one.
+fn Improviser.choose_exit(self, wish: Wish<Label>, edit rng: random.Rng) -> Size? {
+  if not @ruts.is_in_rut(@preferences.patience) { return none }
+  @choose_seamless(Wish { ..wish, must_be_fresh: true }, edit rng)
+}
+
+// Chooses a break out of a rut, for when no seamless way out meets the wish.
+fn Improviser.choose_break_out(self, wish: Wish<Label>, edit rng: random.Rng) -> Size? {
+  if not @ruts.is_in_rut(@preferences.patience) { return none }
+  landing = try @choose_anywhere(Wish { ..wish, must_be_fresh: true }, edit rng)
+
+  // If there's a seamless way out with another label, the break would only be for the label's sake.
+  if wish.label is not none and @preferences.guidance == :prefer {
+    if @choose_exit(Wish<Label> { label: none }, edit rng) is not none { return none }
   }
 
-  @choose_seamless(wish, edit rng)
+  landing
 }
 
 // Chooses between copying and an ordinary jump.

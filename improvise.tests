@@ -254,6 +254,57 @@ test "a rut is no reason to break away from the guiding label" {
   for number in 0..20 { expect player.next(u64(number), guide: "y")?.position == 2 }
 }
 
+// Returns a player that has just gone round the closing "xy" until its patience ran out.
+fn player_in_rut(letters: Str, labels: Str, guidance: Guidance) -> Player {
+  var player = labeled_player(letters, labels, guidance)
+  player.preferences.patience = 4
+  end = player.items.size
+  player.ban(0, end - 2)
+  expect player.positions(6) == [end - 2, end - 1, end - 2, end - 1, end - 2, end - 1]
+  player.unban(0, end - 2)
+  player
+}
+
+test "a preferred label is no reason to break out of a rut that a jump leaves" {
+  var player =
+    Player.new(Preferences { min_context: 2, continuity: 1.0, recency_half_life: 1, patience: 4 })
+  player.learn('z', 'z', "z")
+  teach(edit player, "xy-xyxy")
+  expect player.positions(6) == [6, 7, 6, 7, 6, 7]
+  expect player.next(u64(each(0..10)), guide: each<Text?>(none, "z"))
+    == Step<u8> { item: '-', position: 3, from: 8, move: :jump }
+}
+
+test "insisting breaks out of a rut to the label, though a jump leaves it" {
+  var player = player_in_rut("zxy-xyxy", each("z.......", "z.....zz"), :insist)
+  expect player.next(u64(each(0..10)), guide: "z")
+    == Step<u8> { item: 'z', label: "z", position: 0, from: 8, move: :break }
+}
+
+test "a break that a rut needs anyway goes to the label" {
+  var player = player_in_rut("abzdxyxy", each("..z.....", "..z...zz"), each(Guidance.all))
+  expect player.next(u64(each(0..10)), guide: "z")
+    == Step<u8> { item: 'z', label: "z", position: 2, from: 8, move: :break }
+}
+
+test "it stays in a rut that has the preferred label, if the only jump out has another" {
+  var player = player_in_rut("zxy-xyxy", "z.....zz", :prefer)
+  expect player.next(u64(each(0..10)), guide: "z")
+    == Step<u8> { item: 'x', label: "z", position: 6, from: 8, move: :jump }
+}
+
+test "a preferred label that's out of reach doesn't hold the walk in a rut" {
+  var player = player_in_rut("zxy-xyxy", ".......z", :prefer)
+  expect player.next(u64(each(0..10)), guide: "z")
+    == Step<u8> { item: '-', label: ".", position: 3, from: 8, move: :jump }
+}
+
+test "it stays in a rut if the only way out is a break away from the preferred label" {
+  var player = player_in_rut("abcdxyxy", ".......z", :prefer)
+  expect player.next(u64(each(0..10)), guide: "z")
+    == Step<u8> { item: 'x', label: ".", position: 6, from: 8, move: :jump }
+}
+
 test "it matches a very long context in a large source" {
   var rng = random.new(1), passage = ""
   for _ in 0..30_000 { passage.add("{rng.below(4)}") }
