@@ -1,7 +1,9 @@
 // Runs random sessions through the public calls, and judges every step by the rules in NOTES.md.
 // The judge searches a plain list, and shares no code with the package.
-import improvise { Improviser, Preferences, Step }
+import improvise { Improviser, Move, Positive, Preferences, Step }
 import random
+
+type Player = Improviser<Text, Int, Int>
 
 data Entry { item: Text, key: Int, label: Int? }
 
@@ -9,7 +11,11 @@ data Judge {
   source: List<Entry> = [],
   banned: Set<Int> = Set(),
   heard: List<Int> = [],
+  // For each step, whether it replayed a position that was heard within the patience of the time.
+  repeats: List<Bool> = [],
   has_restarted: Bool = false,
+  // The moves that were made in a rut, to show that a test reaches them.
+  moves_in_ruts: Set<Move> = Set(),
 }
 
 fn Judge.place(self) -> Int {
@@ -29,6 +35,16 @@ fn Judge.run_length_with(self, position: Int) -> Int {
   var length = 1
   while @heard.get(@heard.size - length) == position - length { length += 1 }
   length
+}
+
+fn Judge.is_in_rut(self, patience: Int?) -> Bool {
+  patience is some(steps) and @repeats.last_items(steps).count(is_repeat => is_repeat) == steps
+}
+
+// Keeps the choices that are wanted, unless none is.
+fn narrow(choices: [Int], wanted: [Int]) -> List<Int> {
+  kept = choices.filter(position => wanted.has(position))
+  if kept.is_empty() { copy choices } else { kept }
 }
 
 fn Judge.hear(edit self, played: Step<Text, Int>?, guide: Int?, preferences: Preferences) {
@@ -56,12 +72,51 @@ fn Judge.hear(edit self, played: Step<Text, Int>?, guide: Int?, preferences: Pre
     and (preferences.guidance == :insist or seamless.is_empty())
   if can_reach_label or must_break_to_label { expect step.label == guide }
   if step.move == :break and not guided.is_empty() { expect step.label == guide }
-  if preferences.patience is none {
+
+  is_in_rut = @is_in_rut(preferences.patience)
+  if not is_in_rut {
     expect (step.move == :break) == (seamless.is_empty() or must_break_to_label)
   }
 
+  heard_lately = @heard.last_items(preferences.patience else 0)
+  ways_out = allowed.filter(position => is_in_rut and not heard_lately.has(position))
+  must_break_out = not ways_out.is_empty() and not ways_out.any(position => seamless.has(position))
+  can_break_to_label = preferences.guidance == :insist
+    or seamless.is_empty()
+    or (must_break_out and guided.any(position => ways_out.has(position)))
+
+  // The label comes first, and then a way out of a rut, and then a seamless step.
+  var choices = allowed
+  if not guided.is_empty() and not can_break_to_label { choices = seamless }
+  choices = narrow(narrow(narrow(choices, guided), ways_out), seamless)
+  expect choices.has(step.position)
+
+  is_certain = preferences.continuity == 0.0 or preferences.continuity == 1.0
+  if choices.has(@place()) and choices.size > 1 and is_certain {
+    expect (step.move == :copy) == (preferences.continuity == 1.0)
+  }
+
+  if is_in_rut { @moves_in_ruts.add(step.move) }
+  @repeats.push(heard_lately.has(step.position))
   @heard.push(step.position)
   @has_restarted = false
+}
+
+fn learn(edit player: Player, edit judge: Judge, key: Int, label: Int?) {
+  entry = Entry { item: "item {judge.source.size}", key, label }
+  player.learn(entry.item, entry.key, entry.label)
+  judge.source.push(entry)
+}
+
+fn play(edit player: Player, edit judge: Judge, number: u64, guide: Int?) {
+  var unguided = copy player
+  played = player.next(number, guide)
+  judge.hear(played, guide, player.preferences)
+
+  // A preferred label is never worth a break, so the walk would have made one without it.
+  if played?.move == :break and player.preferences.guidance == :prefer {
+    expect unguided.next(number)?.move == :break
+  }
 }
 
 fn random_preferences(edit rng: random.Rng) -> Preferences {
@@ -81,7 +136,7 @@ fn random_label(edit rng: random.Rng) -> Int? {
 
 test "every step keeps the rules while the source, bans and preferences change" (seed: u64) {
   var rng = random.new(seed), judge = Judge {}
-  var player = Improviser<Text, Int, Int>.new(random_preferences(edit rng))
+  var player = Player.new(random_preferences(edit rng))
   key_count = rng.between(1, 5)
 
   // Only a tiny source often leaves the walk with one choice or none.
@@ -105,19 +160,49 @@ test "every step keeps the rules while the source, bans and preferences change" 
         }
       }
       6..=13 if judge.source.size < max_size => {
-        entry = Entry {
-          item: "item {judge.source.size}",
-          key: rng.below(key_count),
-          label: random_label(edit rng),
-        }
-
-        player.learn(entry.item, entry.key, entry.label)
-        judge.source.push(entry)
+        learn(edit player, edit judge, rng.below(key_count), random_label(edit rng))
       }
-      else => {
-        guide = random_label(edit rng)
-        judge.hear(player.next(rng.next(), guide), guide, player.preferences)
-      }
+      else => play(edit player, edit judge, rng.next(), random_label(edit rng))
     }
   }
+}
+
+// A busy session seldom stays in one place for long enough to run out of patience. So this one's
+// source ends in a short loop, and nothing changes but the guide.
+fn run_quiet_session(seed: u64, patience: Positive) -> Judge {
+  var rng = random.new(seed), judge = Judge {}
+  var player = Player.new(Preferences { ..random_preferences(edit rng), patience })
+  if rng.chance(0.7) { player.preferences.max_run = 16 }
+
+  // The loop's keys may come earlier too, which gives it a seamless way out.
+  period = rng.between(1, 4)
+  for _ in 0..rng.between(1, 20) {
+    learn(edit player, edit judge, rng.below(5), random_label(edit rng))
+  }
+
+  for at in 0..8 {
+    learn(edit player, edit judge, at % period, random_label(edit rng))
+  }
+
+  var guide: Int? = none
+  for _ in 0..300 {
+    if rng.chance(0.2) { guide = random_label(edit rng) }
+    play(edit player, edit judge, rng.next(), guide)
+  }
+
+  judge
+}
+
+test "every step keeps the rules in a long session that falls into ruts" (seed: u64) {
+  _ = run_quiet_session(seed, 1 + Int(seed % 8))
+}
+
+test "ruts are met, and judged, with the default patience and with little" {
+  patience = each(4, Preferences {}.patience else panic("the default has a limit"))
+  var moves = Set<Move>()
+  for seed in 0..60 {
+    moves.add_all(run_quiet_session(u64(seed), patience).moves_in_ruts)
+  }
+
+  expect moves == Set.of(Move.all)
 }
