@@ -45,14 +45,71 @@ test "it finds exactly the matching places in every short sequence of three keys
   }
 }
 
-test "it finds exactly the matching places in a sequence that quotes itself" (seed: u64) {
-  var rng = random.new(seed), keys = List<u8>()
+fn quoting_itself(size: Int, longest_quote: Int, edit rng: random.Rng) -> List<u8> {
+  var keys = List<u8>()
   key_count = rng.between(2, 5)
-  while keys.size < 80 {
+  while keys.size < size {
     keys.push(u8(rng.below(key_count)))
     start = rng.below(keys.size)
-    for offset in 0..rng.below(10) { keys.push(keys[start + offset]) }
+    for offset in 0..rng.below(longest_quote + 1) { keys.push(keys[start + offset]) }
   }
 
-  expect_exact_and_compact(keys)
+  keys
+}
+
+test "it finds exactly the matching places in a sequence that quotes itself" (seed: u64) {
+  var rng = random.new(seed)
+  expect_exact_and_compact(quoting_itself(80, 9, edit rng))
+}
+
+// These have long repeats, or many repeats inside one another.
+type Pattern = fibonacci | thue_morse | growing_runs | shrinking_runs | long_quotes | noise
+
+fn long_sequence(pattern: Pattern, size: Size) -> List<u8> {
+  var rng = random.new(1), keys: List<u8> = [0]
+  for round in 1..=size {
+    if keys.size >= size { break }
+    keys = match pattern {
+      :fibonacci => keys.flat_map(key => List.filled_by(2 - key, at => u8(at)))
+      :thue_morse => keys + keys.map(key => 1 - key)
+      :growing_runs => keys + List.filled(round, u8(1)) + [0]
+      :shrinking_runs => List.filled(round, u8(1)) + [0] + keys
+      :long_quotes => quoting_itself(size, 300, edit rng)
+      :noise => List.filled_by(size, _ => u8(rng.below(2)))
+    }
+  }
+
+  keys.truncate(size)
+  keys
+}
+
+test "it finds exactly the matching places in a long sequence, as that grows" {
+  keys = long_sequence(each(Pattern.all), 2000)
+
+  // `common[other]` counts the keys that are the same before `other` and before the last place.
+  var oracle = Oracle<u8>.new(), common: List<Int> = [0]
+  for at, key in keys {
+    oracle.push(key)
+    common = List.filled_by(at + 2, other => if other > 0 and keys[other - 1] == key {
+      common[other - 1] + 1
+    } else {
+      0
+    })
+
+    longest = common[..at + 1].max() else 0
+    expect oracle.states[at + 1].suffix.length == longest
+    expect oracle.states[at + 1].suffix.place == common.find(longest)
+    if at % 50 != 49 { continue }
+
+    places = List.filled_by(at + 2, place => Size(place))
+    for length in [1, 3, longest / 2, longest, longest + 1] {
+      expect oracle.places_like(at + 1, length).sorted()
+        == places.filter(other => other == at + 1 or common[other] >= length)
+    }
+  }
+}
+
+test "it has no more transitions than keys in a large source" {
+  keys = long_sequence(each(Pattern.all), 50_000)
+  expect oracle_of(keys).transitions.values().sum(targets => targets.size) <= keys.size
 }
