@@ -7,6 +7,8 @@
 // keeps a single target for each transition, and so overlooks some repeats. This one keeps another
 // whenever the transition is seen after a longer context, which makes its suffix links exact.
 
+part proofs/oracle
+
 // Leads to a place whose context has `length` keys in common with another.
 data Link { place: Size, length: Size }
 
@@ -14,40 +16,55 @@ data Link { place: Size, length: Size }
 // links form a tree, whose root is place 0.
 data State { suffix: Link, children: List<Size> = [] }
 
+// For a place and a key, the places where that key has followed part of the same context, in
+// order of length. A length includes the key. The step to the next place is implied by `keys`.
+type Transitions<K: Key + Copy + Owned> = Map<(Size, K), List<Link>>
+
 pub type Oracle<K: Key + Copy + Owned> {
   pub readonly keys: List<K>,
   states: List<State>,
-  // For a place and a key, the places where that key has followed part of the same context, in
-  // order of length. A length includes the key. The step to the next place is implied by `keys`.
-  transitions: Map<(Size, K), List<Link>>,
+  transitions: Transitions<K>,
 }
   claim links_lead_back(@states, @keys.size)
   claim every state in @states { state.children.all(child => child <= @keys.size) }
   claim targets_fit(@transitions, @keys.size)
+  claim links_are_exact(@keys, @states)
+  claim transitions_are_exact(@keys, @states, @transitions)
 
 pub fn Oracle.new() -> Oracle<K> {
   Oracle { keys: [], states: [State { suffix: Link { place: 0, length: 0 } }], transitions: Map() }
 }
 
 pub fn Oracle.push(edit self, take key: K) {
+  claim terminates
+
+  spec keys = @keys
+  spec states = @states
   suffix = add_transitions(edit @transitions, @keys, @states, key)
+  proof links_survive_key(keys, states, key)
   @keys.push(key)
   @states.push(State { suffix })
   @states[suffix.place].children.push(@keys.size)
+  proof new_state_is_exact(@keys, states, @states, @transitions)
 }
 
 // Records that `key` follows each context that `keys` ends with, from the longest down to one that
 // it has followed before. Returns the suffix link for the place after `key`.
 fn add_transitions<K: Key + Copy + Owned>(
-  edit transitions: Map<(Size, K), List<Link>>,
+  edit transitions: Transitions<K>,
   keys: [K],
   states: [State],
   key: K,
 ) -> Link {
   proved require links_lead_back(states, keys.size) and targets_fit(transitions, keys.size)
+  proved require links_are_exact(keys, states) and transitions_are_exact(keys, states, transitions)
+  spec all = keys + [key]
   claim result.length <= result.place <= keys.size
   claim targets_fit(transitions, keys.size + 1)
+  claim is_suffix_link(all, keys.size + 1, result)
+  claim transitions_are_exact(all, states, transitions)
 
+  proof climb_starts(keys, states, transitions, key)
   var place = keys.size
   while place > 0 {
     invariant place <= keys.size and targets_fit(transitions, keys.size + 1)
@@ -55,20 +72,42 @@ fn add_transitions<K: Key + Copy + Owned>(
       if from < place { targets.all(target => target.place <= keys.size) }
     }
 
+    invariant has_climbed_to(all, states, place)
+      and is_updated_from(all, states, transitions, place)
     decreases place
 
+    spec child = place
+    spec before = transitions
     length = states[place].suffix.length + 1
     place = states[place].suffix.place
-    if keys[place] == key { return Link { place: place + 1, length } }
+    if keys[place] == key {
+      link = Link { place: place + 1, length }
+      proof ends_at_next_place(all, states, before, child, place, link)
+      return link
+    }
 
     edit targets = transitions.get_or_insert((place, key), [])
     at = targets.partition_point(target => target.length < length)
-    if at < targets.size { return Link { place: targets[at].place, length } }
+    if at < targets.size {
+      link = Link { place: targets[at].place, length }
+      proof ends_at_target(all, states, before, transitions, child, place, at, link)
+      return link
+    }
 
-    targets.push(Link { place: keys.size + 1, length })
-    if at > 0 { return targets[at - 1] }
+    added = Link { place: keys.size + 1, length }
+    targets.push(added)
+    proof new_target_is_exact(all, states, before, transitions, child, place, added)
+
+    if at > 0 {
+      link = targets[at - 1]
+      proof ends_at_shorter_target(all, states, before, transitions, child, place, link)
+      return link
+    }
+
+    proof climb_goes_on(all, states, before, child, place)
   }
 
+  proof ends_at_root(all, states, transitions)
   Link { place: 0, length: 0 }
 }
 
@@ -118,10 +157,7 @@ spec fn links_lead_back(states: [State], last_place: Int) -> Bool {
   }
 }
 
-spec fn targets_fit<K: Key + Copy + Owned>(
-  transitions: Map<(Size, K), List<Link>>,
-  last_place: Int,
-) -> Bool {
+spec fn targets_fit<K: Key + Copy + Owned>(transitions: Transitions<K>, last_place: Int) -> Bool {
   every _, targets in transitions {
     targets.all(target => target.length <= target.place <= last_place)
   }
