@@ -7,7 +7,7 @@
 // keeps a single target for each transition, and so overlooks some repeats. This one keeps another
 // whenever the transition is seen after a longer context, which makes its suffix links exact.
 
-part proofs/oracle
+part proofs/oracle, proofs/search
 
 // Leads to a place whose context has `length` keys in common with another.
 data Link { place: Size, length: Size }
@@ -30,6 +30,7 @@ pub type Oracle<K: Key + Copy + Owned> {
   claim targets_fit(@transitions, @keys.size)
   claim links_are_exact(@keys, @states)
   claim transitions_are_exact(@keys, @states, @transitions)
+  claim children_mirror_links(@states)
 
 pub fn Oracle.new() -> Oracle<K> {
   Oracle { keys: [], states: [State { suffix: Link { place: 0, length: 0 } }], transitions: Map() }
@@ -46,6 +47,7 @@ pub fn Oracle.push(edit self, take key: K) {
   @states.push(State { suffix })
   @states[suffix.place].children.push(@keys.size)
   proof new_state_is_exact(@keys, states, @states, @transitions)
+  proof new_child_mirrors_link(states, @states)
 }
 
 // Records that `key` follows each context that `keys` ends with, from the longest down to one that
@@ -122,26 +124,44 @@ pub fn Oracle.contexts_match(self, a: Size, b: Size, length: Size) -> Bool {
 // Returns `place`, and every other place that has the same `length` keys before it.
 pub fn Oracle.places_like(self, place: Size, length: Size) -> List<Size> {
   require place <= @keys.size
+  claim terminates
+  claim result.all(other => other <= @keys.size) and result.all_distinct(other => other)
+  claim every other: Size {
+    result.has(other) == (other == place or have_same_context(@keys, place, other, length))
+  }
 
   var first = place
   while first > 0 and @states[first].suffix.length >= length {
+    invariant first <= place and is_alike(@keys, place, first, length)
     decreases first
 
+    proof link_is_alike(@keys, @states, place, first, length)
     first = @states[first].suffix.place
   }
 
   var found: List<Size> = [first], visited = 0
+  proof search_starts(@keys, @states, place, length, first, found)
   while visited < found.size {
     invariant found.all(other => other <= @keys.size)
+    invariant has_searched(@keys, @states, place, length, found, visited, 0)
+    decreases @states.size - visited
 
+    proof search_is_bounded(@keys, @states, place, length, found, visited)
     parent = found[visited]
-    for child in @states[parent].children {
+    for at, child in @states[parent].children {
+      invariant visited < found.size and found[visited] == parent
+      invariant has_searched(@keys, @states, place, length, found, visited, at)
+
+      spec before = found
       if @states[child].suffix.length >= length { found.push(child) }
+      proof search_tries_child(@keys, @states, place, length, before, found, visited, at)
     }
 
+    proof search_leaves_parent(@keys, @states, place, length, found, visited)
     visited += 1
   }
 
+  proof search_ends(@keys, @states, place, length, found)
   found
 }
 
