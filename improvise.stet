@@ -13,7 +13,7 @@ must only panic explicitly
 import random
 import ./bans { Bans }
 import ./oracle { Oracle, have_same_context }
-import ./ruts { RutDetector }
+import ./ruts { RutDetector, was_heard_lately }
 
 pub type Positive = Int where it >= 1
 pub type Probability = F64 where 0.0 <= it <= 1.0
@@ -76,6 +76,7 @@ pub type Improviser<Item: Copy + Owned, K: Key + Copy + Owned, Label: Equal + Co
 
 pub fn Improviser.new(preferences: Preferences = Preferences {}) -> Improviser<Item, K, Label> {
   claim result.items.is_empty() and result.run_length() == 0
+  claim result.heard().is_empty() and result.repeats_in_a_row() == 0
   claim every position: Size { not result.is_banned(position) }
 
   Improviser {
@@ -170,6 +171,11 @@ pub fn Improviser.next(edit self, random_number: u64, guide: Label? = none) -> S
     } else {
       step.move == :break
     }
+  }
+
+  claim if result is some(step) {
+    @heard() == (old self).heard() + [step.position]
+      and @repeats_in_a_row() == (old self).repeats_with(step.position)
   }
 
   var rng = random.new(random_number)
@@ -300,4 +306,18 @@ pub spec fn Improviser.may_play(self, position: Size) -> Bool {
   position < @items.size
     and not @is_banned(position)
     and @run_length_with(position) <= @preferences.max_run
+}
+
+// Every position that was played, in order.
+pub spec fn Improviser.heard(self) -> [Size] { @ruts.heard }
+
+pub spec fn Improviser.is_repeat(self, position: Int) -> Bool {
+  was_heard_lately(@heard(), position, @preferences.patience)
+}
+
+pub spec fn Improviser.repeats_in_a_row(self) -> Int { @ruts.repeats_in_a_row }
+
+// How many repeats in a row there would be if this position were played next.
+pub spec fn Improviser.repeats_with(self, position: Int) -> Int {
+  if @is_repeat(position) { @repeats_in_a_row() + 1 } else { 0 }
 }
