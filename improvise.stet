@@ -178,6 +178,13 @@ pub fn Improviser.next(edit self, random_number: u64, guide: Label? = none) -> S
       and @repeats_in_a_row() == (old self).repeats_with(step.position)
   }
 
+  claim if result is some(step) and step.move == :break {
+    (old self).is_worth_a_break(step.position, guide)
+  }
+
+  claim if result is some(step) { (old self).heeds_guide(step.position, guide) }
+  claim if result is some(step) { (old self).heeds_patience(step.position, guide) }
+
   var rng = random.new(random_number)
   position = try @choose(guide, edit rng)
   from = @place()
@@ -205,6 +212,15 @@ fn Improviser.move_to(self, position: Size) -> Move {
 
 // Takes the best kind of step that's possible.
 fn Improviser.choose(self, guide: Label?, edit rng: random.Rng) -> Size? {
+  claim if result is some(position) { @may_play(position) }
+  claim if result is none {
+    every position in 0..@items.size { not @may_play(position) }
+  }
+
+  claim if result is some(position) { @is_seamless(position) or @is_worth_a_break(position, guide) }
+  claim if result is some(position) { @heeds_guide(position, guide) }
+  claim if result is some(position) { @heeds_patience(position, guide) }
+
   anything = Wish<Label> { label: none }
   if guide is not none {
     guided = Wish<Label> { label: guide }
@@ -247,6 +263,11 @@ fn Improviser.choose_break_out(self, wish: Wish<Label>, edit rng: random.Rng) ->
 
 // Chooses between copying and an ordinary jump.
 fn Improviser.choose_seamless(self, wish: Wish<Label>, edit rng: random.Rng) -> Size? {
+  claim if result is some(position) { @meets(position, wish) and @is_seamless(position) }
+  claim if result is none {
+    every position in 0..@items.size { not (@meets(position, wish) and @is_seamless(position)) }
+  }
+
   from = @place()
   can_copy = @can_play(from, wish)
   if can_copy and rng.chance(@preferences.continuity) { return from }
@@ -257,6 +278,11 @@ fn Improviser.choose_seamless(self, wish: Wish<Label>, edit rng: random.Rng) -> 
 }
 
 fn Improviser.choose_anywhere(self, wish: Wish<Label>, edit rng: random.Rng) -> Size? {
+  claim if result is some(position) { @meets(position, wish) }
+  claim if result is none {
+    every position in 0..@items.size { position == @place() or not @meets(position, wish) }
+  }
+
   @choose_landing(List.filled_by(@items.size, position => Size(position)), wish, edit rng)
 }
 
@@ -266,12 +292,19 @@ fn Improviser.choose_landing(
   wish: Wish<Label>,
   edit rng: random.Rng,
 ) -> Size? {
+  claim if result is some(position) { places.has(position) and @meets(position, wish) }
+  claim if result is none {
+    every position in places { position == @place() or not @meets(position, wish) }
+  }
+
   from = @place()
   landings = places.filter(place => place != from and @can_play(place, wish))
   choose_by_recency(landings, @preferences.recency_half_life, edit rng)
 }
 
 fn Improviser.can_play(self, position: Size, wish: Wish<Label>) -> Bool {
+  claim result == @meets(position, wish)
+
   position < @items.size
     and (wish.label is none or @labels[position] == wish.label)
     and not @is_banned(position)
@@ -320,4 +353,68 @@ pub spec fn Improviser.repeats_in_a_row(self) -> Int { @ruts.repeats_in_a_row }
 // How many repeats in a row there would be if this position were played next.
 pub spec fn Improviser.repeats_with(self, position: Int) -> Int {
   if @is_repeat(position) { @repeats_in_a_row() + 1 } else { 0 }
+}
+
+// Says whether this position could be reached by a copy or an ordinary jump.
+pub spec fn Improviser.is_seamless(self, position: Int) -> Bool {
+  position == @place() or have_same_context(@keys(), @place(), position, @preferences.min_context)
+}
+
+pub spec fn Improviser.has_label(self, position: Int, guide: Label?) -> Bool {
+  guide is not none and 0 <= position < @labels.size and @labels[position] == guide
+}
+
+// Says whether the walk is in a rut, and playing this position would leave it.
+pub spec fn Improviser.leaves_rut(self, position: Int) -> Bool {
+  @preferences.patience is some(steps) and @repeats_in_a_row() >= steps and not @is_repeat(position)
+}
+
+// A break has to do what each seamless step wouldn't: leave a rut, or reach a label that's insisted
+// on.
+pub spec fn Improviser.is_worth_a_break(self, position: Size, guide: Label?) -> Bool {
+  every other in 0..@items.size {
+    if @may_play(other) and @is_seamless(other) {
+      (@leaves_rut(position) and not @leaves_rut(other))
+        or (@preferences.guidance == :insist
+          and @has_label(position, guide)
+          and not @has_label(other, guide))
+    }
+  }
+}
+
+// The label is only passed over if it's just preferred, and then only to avoid a break.
+pub spec fn Improviser.heeds_guide(self, position: Size, guide: Label?) -> Bool {
+  @has_label(position, guide) or every other in 0..@items.size {
+    if @may_play(other) and @has_label(other, guide) {
+      @preferences.guidance == :prefer and @is_seamless(position) and not @is_seamless(other)
+    }
+  }
+}
+
+// A way out of a rut is only passed over because of the guiding label.
+pub spec fn Improviser.heeds_patience(self, position: Size, guide: Label?) -> Bool {
+  @leaves_rut(position) or every way_out in 0..@items.size {
+    if @may_play(way_out) and @leaves_rut(way_out) {
+      if @has_label(way_out, guide) {
+        // It would be a break for a preferred label, since there's a seamless way out without it.
+        @preferences.guidance == :prefer
+          and @has_label(position, guide)
+          and not @is_seamless(way_out)
+          and any other in 0..@items.size {
+            @may_play(other) and @leaves_rut(other) and @is_seamless(other)
+          }
+      } else if @is_seamless(way_out) {
+        @has_label(position, guide)
+      } else {
+        // A break has to land on the label if it can.
+        any other in 0..@items.size { @may_play(other) and @has_label(other, guide) }
+      }
+    }
+  }
+}
+
+spec fn Improviser.meets(self, position: Size, wish: Wish<Label>) -> Bool {
+  @may_play(position)
+    and (wish.label is none or @has_label(position, wish.label))
+    and not (wish.must_be_fresh and @is_repeat(position))
 }
