@@ -94,6 +94,7 @@ pub fn Improviser.new(preferences: Preferences = Preferences {}) -> Improviser<I
 // Adds an item to the end of the source, at any time. Items with equal keys count as alike. A
 // label, such as a chord or a mood, lets you ask `next` for items of that kind.
 pub fn Improviser.learn(edit self, take item: Item, take key: K, take label: Label? = none) {
+  claim terminates
   claim identical(@items, old @items + [old item])
   claim identical(@keys(), (old self).keys() + [old key])
   claim identical(@labels, old @labels + [old label])
@@ -132,6 +133,7 @@ pub fn Improviser.is_banned(self, position: Size) -> Bool { @bans.has(position) 
 // Begins a new phrase. Like the first, it carries on from the end of the source.
 pub fn Improviser.restart(edit self) {
   claim identical(self, Improviser { ..old self, is_new_phrase: true })
+  claim @place() == @items.size
 
   @is_new_phrase = true
 }
@@ -140,6 +142,7 @@ pub fn Improviser.restart(edit self) {
 // same numbers give the same steps. `guide` is the label that you'd like the item to have. If
 // nothing that may be played has it, the walk goes on without.
 pub fn Improviser.next(edit self, random_number: u64, guide: Label? = none) -> Step<Item, Label>? {
+  claim terminates
   claim identical(self, Improviser {
     ..old self,
     run: @run,

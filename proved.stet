@@ -1,5 +1,4 @@
-// A law about a whole performance, as a listener would check it. This file is only here for its
-// proof.
+// Laws about several steps, as a listener would check them. This file is only here for its proofs.
 import ./improvise { Improviser }
 
 pub type Event = learn(Text, Int) | ban(Size, Size) | unban(Size, Size) | restart | play(u64, Text?)
@@ -32,6 +31,19 @@ pub fn perform(edit player: Improviser<Text, Int>, events: [Event]) -> List<Size
   }
 
   heard
+}
+
+// Asking for a label that's only preferred never causes a break: without the guide there would have
+// been one too, whatever the random numbers.
+pub fn guide_causes_break(
+  player: Improviser<Text, Int>,
+  guide: Text?,
+  numbers: (u64, u64),
+) -> Bool {
+  claim if player.preferences.guidance == :prefer { not result }
+
+  var guided = copy player, unguided = copy player
+  guided.next(numbers.0, guide)?.move == :break and unguided.next(numbers.1)?.move != :break
 }
 
 spec fn is_run(positions: [Size], start: Int, end: Int) -> Bool {
