@@ -144,11 +144,11 @@ test "it falls silent if the only item left would make a run too long" {
 }
 
 // Counts the first steps that land on each position, in 7,000 new phrases.
-fn count_openings(edit player: Player) -> List<Int> {
+fn count_openings(edit player: Player, guide: Text? = none) -> List<Int> {
   var counts = List.filled(player.items.size, 0)
   for number in 0..7000 {
     player.restart()
-    step = player.next(u64(number)) else panic("the player fell silent")
+    step = player.next(u64(number), guide) else panic("the player fell silent")
     counts[step.position] += 1
   }
 
@@ -193,6 +193,14 @@ test "a guide chooses among the matches, and can cut a run short" {
   expect player.positions(2) == [3, 4]
   expect player.next(0, guide: "x")
     == Step<u8> { item: 'X', label: "x", position: 2, from: 5, move: :jump }
+}
+
+test "recency weighs the places that a guide leaves, for a jump and for a break" {
+  var player = labeled_player(each("abXabYabZab", "cdXefYghZab"), "..x..y..x..", each(Guidance.all))
+  player.preferences.recency_half_life = 3
+  player.preferences.patience = none
+  counts = count_openings(edit player, "x")
+  expect is_near(counts[2], 1400) and counts[2] + counts[8] == 7000
 }
 
 test "only insisting makes a break to reach a label" {

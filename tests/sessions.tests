@@ -206,3 +206,24 @@ test "ruts are met, and judged, with the default patience and with little" {
 
   expect moves == Set.of(Move.all)
 }
+
+test "every step keeps the rules with each preference at the ends of its range" {
+  var rng = random.new(1), judge = Judge {}
+  var player = Player.new(Preferences {
+    min_context: each(0, 1, 1 << 56),
+    max_run: each(1, Int.max_value()),
+    continuity: each(0.0, 1.0),
+    recency_half_life: each(1, Int.max_value()),
+    patience: each(1, Int.max_value()),
+  })
+
+  for _ in 0..12 {
+    learn(edit player, edit judge, rng.below(2), random_label(edit rng))
+  }
+
+  for _ in 0..30 {
+    play(edit player, edit judge, 0, random_label(edit rng))
+    play(edit player, edit judge, u64.max_value(), random_label(edit rng))
+    play(edit player, edit judge, rng.next(), random_label(edit rng))
+  }
+}
