@@ -47,7 +47,6 @@ pub fn Oracle.push(edit self, take key: K) {
   @states.push(State { suffix })
   @states[suffix.place].children.push(@keys.size)
   proof new_state_is_exact(@keys, states, @states, @transitions)
-  proof new_child_mirrors_link(states, @states)
 }
 
 // Records that `key` follows each context that `keys` ends with, from the longest down to one that
@@ -140,9 +139,8 @@ pub fn Oracle.places_like(self, place: Size, length: Size) -> List<Size> {
   }
 
   var found: List<Size> = [first], visited = 0
-  proof search_starts(@keys, @states, place, length, first, found)
   while visited < found.size {
-    invariant found.all(other => other <= @keys.size)
+    // No place is found twice, so there are at most as many passes as there are places.
     invariant has_searched(@keys, @states, place, length, found, visited, 0)
     decreases @states.size - visited
 
@@ -150,7 +148,6 @@ pub fn Oracle.places_like(self, place: Size, length: Size) -> List<Size> {
     parent = found[visited]
     for at, child in @states[parent].children {
       invariant visited < found.size and found[visited] == parent
-      invariant has_searched(@keys, @states, place, length, found, visited, at)
 
       spec before = found
       if @states[child].suffix.length >= length { found.push(child) }

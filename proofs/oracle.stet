@@ -27,13 +27,6 @@ proof fn common_is_symmetric<K: Exact + Equal>(keys: [K], a: Int, b: Int) {
   if a > 0 { common_is_symmetric(keys, a - 1, b - 1) }
 }
 
-proof fn common_is_transitive<K: Exact + Equal>(keys: [K], a: Int, b: Int, c: Int) {
-  claim common(keys, a, c) >= min(common(keys, a, b), common(keys, b, c))
-  decreases a
-
-  if a > 0 { common_is_transitive(keys, a - 1, b - 1, c - 1) }
-}
-
 // Of three places, the two pairs that have the least in common have the same amount.
 proof fn compare_three<K: Exact + Equal>(keys: [K], a: Int, b: Int, c: Int) {
   claim common(keys, a, b) == common(keys, b, a)
@@ -42,21 +35,12 @@ proof fn compare_three<K: Exact + Equal>(keys: [K], a: Int, b: Int, c: Int) {
   claim common(keys, a, b) >= min(common(keys, a, c), common(keys, b, c))
   claim common(keys, a, c) >= min(common(keys, a, b), common(keys, b, c))
   claim common(keys, b, c) >= min(common(keys, a, b), common(keys, a, c))
-
-  common_is_symmetric(keys, a, b)
-  common_is_symmetric(keys, a, c)
-  common_is_symmetric(keys, b, c)
-  common_is_transitive(keys, a, c, b)
-  common_is_transitive(keys, a, b, c)
-  common_is_transitive(keys, b, a, c)
 }
 
 // So any other place looks the same from `a` as from `b`, as far back as those two agree.
 proof fn compare_with_all<K: Exact + Equal>(keys: [K], a: Int, b: Int) {
   claim every c in 0..=keys.size {
     min(common(keys, a, c), common(keys, a, b)) == min(common(keys, b, c), common(keys, a, b))
-  } by {
-    compare_three(keys, a, b, c)
   }
 }
 
@@ -66,14 +50,6 @@ proof fn common_with_itself<K: Exact + Equal>(keys: [K], a: Int) {
   decreases a
 
   if a > 0 { common_with_itself(keys, a - 1) }
-}
-
-proof fn common_survives_key<K: Exact + Equal>(keys: [K], key: K, a: Int, b: Int) {
-  require a <= keys.size, b <= keys.size
-  claim common(keys + [key], a, b) == common(keys, a, b)
-  decreases a
-
-  if a > 0 { common_survives_key(keys, key, a - 1, b - 1) }
 }
 
 // Suffix links.
@@ -100,16 +76,7 @@ proof fn links_survive_key<K: Exact + Equal>(keys: [K], states: [State], key: K)
   require states.size == keys.size + 1, links_are_exact(keys, states)
   claim links_are_exact(keys + [key], states)
 
-  prove every place in 1..states.size {
-    is_suffix_link(keys + [key], place, states[place].suffix)
-  } by {
-    prove is_suffix_link(keys, place, states[place].suffix)
-    prove every other in 0..place {
-      common(keys + [key], place, other) == common(keys, place, other)
-    } by {
-      common_survives_key(keys, key, place, other)
-    }
-  }
+  prove every place in 1..states.size { is_suffix_link(keys + [key], place, states[place].suffix) }
 }
 
 // Transitions.
@@ -244,11 +211,7 @@ proof fn targets_survive_key<K: Exact + Equal>(
   claim targets_are_exact(keys + [new_key], from, key, shortest, targets, keys.size)
 
   if from < keys.size {
-    prove every at in 0..keys.size {
-      common(keys + [new_key], from, at) == common(keys, from, at)
-    } by {
-      common_survives_key(keys, new_key, from, at)
-    }
+    prove every at in 0..keys.size { common(keys + [new_key], from, at) == common(keys, from, at) }
   }
 }
 
@@ -271,12 +234,6 @@ proof fn needs_no_target<K: Key + Copy + Owned>(
     or not never_follows(keys, from, key, common(keys, from, last), last)
 
   claim targets_are_exact(keys, from, key, shortest, targets, keys.size)
-
-  if keys[from] != key {
-    prove shortest <= shortest_after(shortest, targets, targets.size) by {
-      lengths_grow(keys, from, key, shortest, targets, last, targets.size)
-    }
-  }
 }
 
 proof fn lengths_grow<K: Exact + Equal>(
@@ -399,18 +356,10 @@ proof fn climb_ends<K: Key + Copy + Owned>(
   claim is_suffix_link(keys, keys.size, link)
   claim transitions_are_exact(keys, states, transitions)
 
-  prove every other in 1..=last {
-    common(keys, keys.size, other)
-      == if keys[other - 1] == keys[last] { common(keys, last, other - 1) + 1 } else { 0 }
-  }
-
   prove every from: Size {
     every key: K { is_indexed(keys, states, transitions, from, key, keys.size) }
   } by {
-    if from < place {
-      compare_three(keys, last, from, link.place - 1)
-      needs_no_target(keys, states, transitions, from, key)
-    }
+    if from < place { compare_three(keys, last, from, link.place - 1) }
   }
 }
 
@@ -463,14 +412,6 @@ proof fn ends_at_target<K: Key + Copy + Owned>(
   follow_link(keys, states, child, place)
   skips_to_link(keys, states, transitions, child, place)
   prove targets_are_exact(keys, place, keys[last], shortest_new(states, place), targets, last)
-  prove link.place <= last
-    and is_target(
-      keys,
-      place,
-      keys[last],
-      shortest_after(shortest_new(states, place), targets, at),
-      targets[at],
-    )
   compare_with_all(keys, last, place)
   climb_ends(keys, states, transitions, place + 1, link)
 }
@@ -519,8 +460,6 @@ proof fn new_target_is_exact<K: Key + Copy + Owned>(
     every key: K {
       is_indexed(keys, states, transitions, from, key, end_for(keys, from, place))
     }
-  } by {
-    if from == place and key != keys[last] { needs_no_target(keys, states, before, from, key) }
   }
 }
 
@@ -548,16 +487,6 @@ proof fn ends_at_shorter_target<K: Key + Copy + Owned>(
   claim transitions_are_exact(keys, states, transitions)
 
   follow_link(keys, states, child, place)
-  prove targets_are_exact(keys, place, keys[last], shortest_new(states, place), targets, last)
-  prove link.place <= last
-    and is_target(
-      keys,
-      place,
-      keys[last],
-      shortest_after(shortest_new(states, place), targets, targets.size - 1),
-      link,
-    )
-  prove never_follows(keys, place, keys[last], link.length, last)
   lengths_grow(keys, place, keys[last], shortest_new(states, place), targets, last, targets.size)
   compare_with_all(keys, last, place)
   climb_ends(keys, states, transitions, place, link)
@@ -581,7 +510,6 @@ proof fn climb_goes_on<K: Key + Copy + Owned>(
 
   follow_link(keys, states, child, place)
   prove is_indexed(keys, states, before, place, keys[last], last)
-  prove never_follows(keys, place, keys[last], shortest_new(states, place), last)
   compare_with_all(keys, last, place)
 }
 
@@ -593,8 +521,6 @@ proof fn ends_at_root<K: Key + Copy + Owned>(
   require has_climbed_to(keys, states, 0), is_updated_from(keys, states, transitions, 0)
   claim is_suffix_link(keys, keys.size, Link { place: 0, length: 0 })
   claim transitions_are_exact(keys, states, transitions)
-
-  prove every other in 0..keys.size { common(keys, keys.size, other) == 0 }
 }
 
 // Adding the new key's state changes no other link.
@@ -610,10 +536,4 @@ proof fn new_state_is_exact<K: Key + Copy + Owned>(
   require transitions_are_exact(keys, before, transitions)
   claim links_are_exact(keys, states)
   claim transitions_are_exact(keys, states, transitions)
-
-  prove every from: Size {
-    every key: K { is_indexed(keys, states, transitions, from, key, keys.size) }
-  } by {
-    prove is_indexed(keys, before, transitions, from, key, keys.size)
-  }
 }

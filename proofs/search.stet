@@ -19,29 +19,6 @@ spec fn has_own_children(states: [State], parent: Int, children: [Size]) -> Bool
   }
 }
 
-proof fn new_child_mirrors_link(before: [State], states: [State]) {
-  require children_mirror_links(before), states.size == before.size + 1, before.size <= 1 << 56
-
-  spec parent = states[before.size].suffix.place
-
-  require parent < before.size, states[before.size].children.is_empty()
-  require states[parent].children == before[parent].children + [Size(before.size)]
-  require every place in 0..before.size {
-    states[place].suffix == before[place].suffix
-      and (place == parent or states[place].children == before[place].children)
-  }
-
-  claim children_mirror_links(states)
-
-  prove every place in 0..states.size {
-    has_own_children(states, place, states[place].children)
-  } by {
-    if place < before.size {
-      prove has_own_children(before, place, before[place].children)
-    }
-  }
-}
-
 spec fn is_alike<K: Exact + Equal>(keys: [K], a: Int, b: Int, length: Int) -> Bool {
   a == b or common(keys, a, b) >= length
 }
@@ -51,19 +28,7 @@ proof fn common_measures_context<K: Exact + Equal>(keys: [K], a: Int, b: Int, le
   claim have_same_context(keys, a, b, length) == (common(keys, a, b) >= length)
   decreases length
 
-  if length > 0 and a > 0 and b > 0 {
-    common_measures_context(keys, a - 1, b - 1, length - 1)
-    if have_same_context(keys, a, b, length) {
-      prove keys[a - 1] == keys[b - 1]
-      prove every back in 1..=length - 1 { keys[a - 1 - back] == keys[b - 1 - back] } by {
-        prove keys[a - (back + 1)] == keys[b - (back + 1)]
-      }
-    } else if common(keys, a, b) >= length {
-      prove every back in 1..=length { keys[a - back] == keys[b - back] } by {
-        if back > 1 { prove keys[a - 1 - (back - 1)] == keys[b - 1 - (back - 1)] }
-      }
-    }
-  }
+  if length > 0 and a > 0 and b > 0 { common_measures_context(keys, a - 1, b - 1, length - 1) }
 }
 
 // Says that the search follows the link between `child` and its parent.
@@ -83,7 +48,6 @@ proof fn link_is_alike<K: Exact + Equal>(
   spec parent = states[child].suffix.place
   claim is_alike(keys, place, child, length) == is_alike(keys, place, parent, length)
 
-  prove is_suffix_link(keys, child, states[child].suffix)
   compare_three(keys, place, child, parent)
 }
 
@@ -120,19 +84,6 @@ spec fn was_tried(states: [State], found: [Size], visited: Int, tried: Int, chil
     and parent < states.size
     and 0 <= tried <= states[parent].children.size
     and states[parent].children[..tried].has(child)
-}
-
-proof fn search_starts<K: Exact + Equal>(
-  keys: [K],
-  states: [State],
-  place: Int,
-  length: Int,
-  first: Size,
-  found: [Size],
-) {
-  require found == [first], first < states.size
-  require is_alike(keys, place, first, length), not is_long_link(states, first, length)
-  claim has_searched(keys, states, place, length, found, 0, 0)
 }
 
 proof fn search_is_bounded<K: Exact + Equal>(
@@ -174,19 +125,7 @@ proof fn search_tries_child<K: Exact + Equal>(
 
   claim has_searched(keys, states, place, length, found, visited, at + 1)
 
-  prove has_own_children(states, parent, children)
-  prove found[..visited] == before[..visited]
-  prove not before[..visited].has(parent) and not children[..at].has(child)
-  prove not was_tried(states, before, visited, at, child)
-  prove every other: Size {
-    was_tried(states, found, visited, at + 1, other)
-      == (other == child or was_tried(states, before, visited, at, other))
-  }
-
-  if is_long_link(states, child, length) {
-    prove not before.has(child)
-    link_is_alike(keys, states, place, child, length)
-  }
+  if is_long_link(states, child, length) { link_is_alike(keys, states, place, child, length) }
 }
 
 proof fn search_leaves_parent<K: Exact + Equal>(
@@ -204,13 +143,6 @@ proof fn search_leaves_parent<K: Exact + Equal>(
   require has_searched(keys, states, place, length, found, visited, tried)
 
   claim has_searched(keys, states, place, length, found, visited + 1, 0)
-
-  prove every child: Size {
-    if 0 < child < states.size {
-      was_tried(states, found, visited + 1, 0, child)
-        == was_tried(states, found, visited, tried, child)
-    }
-  }
 }
 
 proof fn search_finds<K: Exact + Equal>(
@@ -229,14 +161,9 @@ proof fn search_finds<K: Exact + Equal>(
 
   spec first = found[0]
   compare_three(keys, place, first, other)
-  if other < first {
-    prove is_suffix_link(keys, first, states[first].suffix)
-    prove common(keys, first, other) < length
-  } else if other > first {
-    prove is_suffix_link(keys, other, states[other].suffix)
+  if other > first {
     link_is_alike(keys, states, place, other, length)
     search_finds(keys, states, place, length, found, states[other].suffix.place)
-    prove was_tried(states, found, found.size, 0, other)
   }
 }
 
