@@ -54,7 +54,7 @@ You can change `player.preferences` between any two steps.
 | `continuity` | 0.8 | The chance of copying when a jump would also do. |
 | `recency_half_life` | none | Favors what was learned lately: a place that's this many items older is half as likely to be landed on. |
 | `guidance` | `:prefer` | If no copy or jump leads to the guiding label, `:prefer` plays another label, and `:insist` makes a break. |
-| `patience` | 32 | After this many steps in a row that each replay a position heard within as many steps, the walk goes elsewhere, by a break if need be. With none it stays. |
+| `patience` | 32 | After this many steps in a row that each replay a position heard within as many steps, the walk goes elsewhere, by a break if need be. The guiding label comes first, though, and can hold it there. With none it stays. |
 
 ## How it works, and how fast
 
@@ -65,12 +65,33 @@ A step costs at worst a few passes over the source. In bench/main.stet, with 10,
 ## What's proved
 
 - A step is marked as a jump exactly when it leaves the source's order and the preceding keys match, and any other such step is marked as a break. This doesn't rest on the oracle, since the keys are compared on every jump.
+- There's no needless break. A break always does something that each possible copy or jump wouldn't: it leaves a rut, or it has the guiding label under `:insist`. Under `:prefer`, a guided step only breaks if the same step with no guide would too.
+- The oracle finds every matching place, each once, and no other, in a source of any size.
+- If the guiding label may be played, the step has it, unless it's only preferred and a copy or jump avoids the break that it would take.
+- With no guide, a rut is left at the next step, if anything that wasn't heard lately may be played. With one, a way out is only passed over because of the label, as NOTES.md describes. Repeats are counted by the positions that were really played.
 - No run is longer than `max_run`, whatever is learned or banned meanwhile, and even across a restart.
 - A banned position is never played, and `ban` and `unban` change exactly their range.
 - A step's item and label are the ones that were learned at its position.
 - `next` returns none only if every position is banned or would make the run too long.
-- No index is out of range.
+- `learn` and `next` always end, and no index is out of range.
 
-The package is generic, and these proofs are checked for the types that this project uses.
+The claims are in improvise.stet, oracle.stet, ruts.stet, bans.stet and proved.stet, and the reasoning about the oracle is in proofs/.
 
-These are only tested: that the oracle finds every matching place, that its search ends, that there's no needless break, that the same numbers give the same steps, and that continuity, recency, labels and patience steer the walk as described. The ranges of preferences and bans are checked at run time, where your own code doesn't prove them.
+### Where the proofs stop
+
+- The package is generic, and the proofs are checked for the types that the demo, the benchmark and proved.stet use, whose keys are Ints and Texts. Other types are only tested.
+- They're about calls that return, and take the claims of Stet's own libraries as given.
+- They say which steps are allowed, and nothing about the odds among those, or about time and memory.
+
+### Only tested
+
+- That continuity and recency set the odds as described, and that the same numbers give the same steps.
+- That the oracle takes linear space, on sources of up to 50,000 items.
+
+tests/sessions.tests also judges every step of random sessions by brute force, ruts included, and test/million.stet plays from a million items. The times above are only measured, by the benchmark.
+
+### Checked at run time
+
+- The ranges of preferences and bans, where your own code doesn't prove them.
+- That a choice by recency picks something. The newest place has a weight of 1, so it always should, and `next` panics if not.
+- That counts, such as that of the steps played, don't overflow.
