@@ -238,6 +238,11 @@ test "it breaks out of a loop when its patience runs out" {
   expect step.move == :break and step.position < 6
 }
 
+test "it breaks out of a loop that the source goes round many times" {
+  var player = player_of("abcdefgh" + each("x".repeat(60), "xy".repeat(20), "stuvwxyz".repeat(5)))
+  expect player.positions(65).any(position => position < 8)
+}
+
 test "with no limit to its patience, it stays in a loop rather than break" {
   var player = player_of("abcdxyxy", Preferences { patience: none })
   expect player.play(200).all(step => step.position >= 6 and step.move != :break)
