@@ -1,0 +1,39 @@
+// Judges the walk as a listener would, by how long it stays in a loop that nothing leads out of. It
+// knows the loop from how it built the source, and nothing of how the package counts repeats.
+import improvise { Improviser, Preferences }
+import random
+
+test "a loop that fits in its patience never holds the walk for long" (seed: u64) {
+  var rng = random.new(seed)
+  patience = rng.between(1, 32)
+  min_context = rng.between(1, 4)
+  var player = Improviser<Text, Int>.new(Preferences {
+    min_context,
+    max_run: rng.between(1, 40),
+    continuity: F64(rng.below(5)) / 4.0,
+    recency_half_life: if rng.chance(0.5) { rng.between(1, 50) } else { none },
+    patience,
+  })
+
+  for key in 0..rng.between(1, 30) { player.learn("tune", -1 - key) }
+
+  // The loop comes at least twice after its lead-in, and may stop partway round. Its notes
+  // may be held, but never for so long that the context can't tell which comes next.
+  held_for = rng.between(1, min(min_context, patience))
+  note_count = rng.between(1, patience / held_for)
+  for at in 0..min_context + 2 * note_count * held_for + rng.below(200) {
+    player.learn(if at < min_context { "lead-in" } else { "loop" }, at / held_for % note_count)
+  }
+
+  // A ban closes a loop just as the end of the source does.
+  player.ban(player.items.size, 1 << 56)
+  for _ in 0..rng.below(3) { player.learn("banned", 1000) }
+
+  var steps_in_loop = 0
+  for _ in 0..600 {
+    step = player.next(rng.next()) else panic("the player fell silent")
+    if step.item == "loop" { steps_in_loop += 1 }
+    if step.item == "tune" { steps_in_loop = 0 }
+    expect steps_in_loop <= 2 * patience
+  }
+}
