@@ -3,6 +3,8 @@
 ## Open questions
 - **What does "recency" prefer?** It's read as a taste for material that was learned lately. It could also mean avoiding what was played lately, and `patience` does some of that.
 - **Is freshness worth a break?** Some sources end in a loop that no ordinary jump leaves. By default the walk breaks out after 32 repeated steps, and `patience: none` turns that off.
+- **Should the walk also leave a long or varied ending?** It only notices the loops that README.md describes. With the defaults, a source that ends with a 40-note chorus three times, or with "xxxy" twenty times, plays nothing else if those contexts come nowhere earlier. Breaking out of any part that no jump leaves would cure that, but would also interrupt a rich piece to replay its count-in.
+- **Should a rut wait for a seamless way out?** It doesn't. If no copy or jump leaves the rut at the step when patience runs out, the walk breaks, even if one would a step later. Waiting would mean fewer breaks and longer ruts.
 - **Is a guiding label a wish or an order?** The spec calls it a preference, so by default it's never worth a break, and `:insist` makes it worth one. Either way, the music goes on when no item has the label.
 - **Should a guiding label hold the walk in a rut?** It can, for as long as you ask for it, since it outranks patience. A break has to land on the label if it can, so there's no break out of a rut while the label is only on what was just heard. And under `:prefer`, if the only seamless ways out lack the label while a seamless step inside the rut has it, the walk stays, even if a break could reach the label elsewhere. `:insist` makes that break.
 - **Does the item that a jump lands on count toward the run?** It does, which is the stricter reading. With a limit of 1, no two neighbors in the source are played in order.
@@ -23,6 +25,8 @@
 - Bans and the run limit outrank the guiding label, which outranks patience and continuity. Recency only weighs the choices that are left, and never causes a break.
 - If no copy or jump leads to a preferred label, a rut is still left by any seamless way out.
 - A repeat is judged by the `patience` in force when it's played, so a step with none starts the count again. A restart doesn't.
+- The walk looks for a closed loop after every `patience` steps. What it finds counts as repeats until the next look, whatever is learned or unbanned meanwhile. A loop includes the `min_context` items that lead into it, and doesn't count if nothing else may be played.
+- A closed loop is judged by its keys, so it's left even if its items differ each time round.
 - Lowering `max_run` to the length of the current run, or below it, ends that run at the next step.
 - A restart only moves the walk to the end of the source. If the new phrase begins with the item after the last one played, that's still the same run.
 - Nothing that was learned is ever forgotten.

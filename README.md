@@ -54,13 +54,15 @@ You can change `player.preferences` between any two steps.
 | `continuity` | 0.8 | The chance of copying when a jump would also do. |
 | `recency_half_life` | none | Favors what was learned lately: a place that's this many items older is half as likely to be landed on. |
 | `guidance` | `:prefer` | If no copy or jump leads to the guiding label, `:prefer` plays another label, and `:insist` makes a break. |
-| `patience` | 32 | After this many steps in a row that each replay a position heard within as many steps, the walk goes elsewhere, by a break if need be. The guiding label comes first, though, and can hold it there. With none it stays. |
+| `patience` | 32 | After this many repeats in a row, the walk is in a rut, and goes elsewhere, by a break if need be. The guiding label comes first, though, and can hold it there. With none it stays. |
+
+A repeat is a step that replays a position heard within the last `patience` steps, or that goes round a *closed loop*. That's a passage of up to `patience` keys, such as a held last note, which copies and jumps can only play over and over. However many times the source has it, the walk leaves within twice its patience. A longer loop, or one where jumps have a choice of key, can hold the walk for good. Raise `patience` for the first, and `min_context` for the second.
 
 ## How it works, and how fast
 
 The index is a factor oracle, built one item at a time in linear space. It keeps a few more transitions than the textbook's, which overlooks some repeats.
 
-A step costs at worst a few passes over the source. In bench/main.stet, with 10,000 items, steps took under 0.1 ms on average. With a million, learning them all took under a second and about 230 MB, and the slowest step took about 40 ms.
+A step costs at worst a few passes over the source. In bench/main.stet, with 10,000 items, steps took under 0.1 ms on average. With a million, learning them all took under a second and about 230 MB, and the slowest step took about 75 ms.
 
 ## What's proved
 
@@ -69,13 +71,14 @@ A step costs at worst a few passes over the source. In bench/main.stet, with 10,
 - The oracle finds every matching place, each once, and no other, in a source of any size.
 - If the guiding label may be played, the step has it, unless it's only preferred and a copy or jump avoids the break that it would take.
 - With no guide, a rut is left at the next step, if anything that wasn't heard lately may be played. With one, a way out is only passed over because of the label, as NOTES.md describes. Repeats are counted by the positions that were really played.
+- A passage is only taken for a closed loop if, at that moment, no copy or jump leaves it or has a choice of key.
 - No run is longer than `max_run`, whatever is learned or banned meanwhile, and even across a restart.
 - A banned position is never played, and `ban` and `unban` change exactly their range.
 - A step's item and label are the ones that were learned at its position.
 - `next` returns none only if every position is banned or would make the run too long.
 - `learn` and `next` always end, and no index is out of range.
 
-The claims are in improvise.stet, oracle.stet, ruts.stet, bans.stet and proved.stet, and the reasoning about the oracle is in proofs/.
+The claims are in improvise.stet, oracle.stet, ruts.stet, loops.stet, bans.stet and proved.stet, and the reasoning about the oracle is in proofs/.
 
 ### Where the proofs stop
 
@@ -86,6 +89,7 @@ The claims are in improvise.stet, oracle.stet, ruts.stet, bans.stet and proved.s
 ### Only tested
 
 - That continuity and recency set the odds as described, and that the same numbers give the same steps.
+- That closed loops are found, and so left in time.
 - That the oracle takes linear space, on sources of up to 50,000 items.
 
 tests/sessions.tests also judges every step of random sessions by brute force, ruts included, and test/million.stet plays from a million items. The times above are only measured, by the benchmark.

@@ -12,8 +12,9 @@ must only panic explicitly
 
 import random
 import ./bans { Bans }
+import ./loops { find_loop }
 import ./oracle { Oracle, have_same_context }
-import ./ruts { RutDetector, was_heard_lately }
+import ./ruts { RutDetector }
 
 pub type Positive = Int where it >= 1
 pub type Probability = F64 where 0.0 <= it <= 1.0
@@ -34,7 +35,8 @@ pub data Preferences {
   recency_half_life: Positive? = none,
   guidance: Guidance = :prefer,
   // The walk is in a rut after this many steps in a row that each replay a position that was heard
-  // within as many steps. It then goes elsewhere, by a break if need be. With none, it stays.
+  // within as many steps, or after at most twice as many in a closed loop of up to this many keys.
+  // It then goes elsewhere, by a break if need be. With none, it stays.
   patience: Positive? = 32,
 }
 
@@ -77,6 +79,7 @@ pub type Improviser<Item: Copy + Owned, K: Key + Copy + Owned, Label: Equal + Co
 pub fn Improviser.new(preferences: Preferences = Preferences {}) -> Improviser<Item, K, Label> {
   claim result.items.is_empty() and result.run_length() == 0
   claim result.heard().is_empty() and result.repeats_in_a_row() == 0
+  claim result.ruts.closed_loop.is_empty()
   claim every position: Size { not result.is_banned(position) }
 
   Improviser {
@@ -181,6 +184,10 @@ pub fn Improviser.next(edit self, random_number: u64, guide: Label? = none) -> S
       and @repeats_in_a_row() == (old self).repeats_with(step.position)
   }
 
+  claim identical(@ruts.closed_loop, old @ruts.closed_loop)
+    or @ruts.closed_loop.is_empty()
+    or @ruts.closed_loop.is_closed(@keys(), @bans, @place(), @preferences.min_context)
+
   claim if result is some(step) and step.move == :break {
     (old self).is_worth_a_break(step.position, guide)
   }
@@ -196,6 +203,7 @@ pub fn Improviser.next(edit self, random_number: u64, guide: Label? = none) -> S
   @run = Run { end: position + 1, length: if position == @run.end { @run.length + 1 } else { 1 } }
   @is_new_phrase = false
   @ruts.record(position, @preferences.patience)
+  @look_for_loop()
   Step { item: @items[position], label: @labels[position], position, from, move }
 }
 
@@ -211,6 +219,13 @@ fn Improviser.move_to(self, position: Size) -> Move {
   from = @place()
   if position == from { return :copy }
   if @oracle.contexts_match(from, position, @preferences.min_context) { :jump } else { :break }
+}
+
+// Looking can cost as much as a few jumps, so it's only done once in every `patience` steps.
+fn Improviser.look_for_loop(edit self) {
+  if @preferences.patience is some(steps) and @ruts.step_count % steps == 0 {
+    @ruts.closed_loop = find_loop(@oracle, @bans, @place(), @preferences.min_context, steps)
+  }
 }
 
 // Takes the best kind of step that's possible.
@@ -348,7 +363,7 @@ pub spec fn Improviser.may_play(self, position: Size) -> Bool {
 pub spec fn Improviser.heard(self) -> [Size] { @ruts.heard }
 
 pub spec fn Improviser.is_repeat(self, position: Int) -> Bool {
-  was_heard_lately(@heard(), position, @preferences.patience)
+  @ruts.counts_as_repeat(position, @preferences.patience)
 }
 
 pub spec fn Improviser.repeats_in_a_row(self) -> Int { @ruts.repeats_in_a_row }

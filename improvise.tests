@@ -243,8 +243,30 @@ test "it breaks out of a loop that the source goes round many times" {
   expect player.positions(65).any(position => position < 8)
 }
 
+test "a long loop gets no break if it has a way out, or is all that may be played" {
+  vamp = "wxyz".repeat(50)
+  (letters, ban_end) = each(("ab{vamp}cdab{vamp}cdab", 0), (vamp, 0), ("abcd{vamp}", 4))
+  var player = player_of(letters)
+  player.ban(0, ban_end)
+  expect player.play(1000).all(step => step.move != :break)
+}
+
+test "a loop that's learned during the performance doesn't hold it either" {
+  var player = player_of("abcdefgh")
+  _ = player.play(each(0, 1, 31, 40))
+  teach(edit player, "x".repeat(60))
+  player.restart()
+  expect player.positions(65).any(position => position < 8)
+}
+
+test "a break out of a loop doesn't land where the loop begins" {
+  var player =
+    player_of("a" + "xy".repeat(40), Preferences { min_context: 10, recency_half_life: 1 })
+  expect player.play(65).first_where(step => step.move == :break)?.position == 0
+}
+
 test "with no limit to its patience, it stays in a loop rather than break" {
-  var player = player_of("abcdxyxy", Preferences { patience: none })
+  var player = player_of("abcd" + "xy".repeat(each(2, 40)), Preferences { patience: none })
   expect player.play(200).all(step => step.position >= 6 and step.move != :break)
 }
 

@@ -1,10 +1,13 @@
 // Notices when a walk is going round in a small circle. Jumps alone may never lead out of one: a
 // source that ends in "xyxy", and has no other "xy", can only go on with "xy" again.
+import ./loops { Loop }
 
 pub type RutDetector {
-  step_count: Size,
+  pub readonly step_count: Size,
   last_played_at: Map<Size, Size>,
   pub readonly repeats_in_a_row: Size,
+  // The closed loop that the walk was in when it last looked. All of that counts as heard.
+  pub closed_loop: Loop,
   // Every position that was played, in order.
   pub readonly heard: ProofOnly<List<Size>>,
 }
@@ -16,14 +19,21 @@ pub type RutDetector {
 
 pub fn RutDetector.new() -> RutDetector {
   claim result.heard.is_empty() and result.repeats_in_a_row == 0
+  claim result.closed_loop.is_empty()
 
-  RutDetector { step_count: 0, last_played_at: Map(), repeats_in_a_row: 0, heard: proof_only([]) }
+  RutDetector {
+    step_count: 0,
+    last_played_at: Map(),
+    repeats_in_a_row: 0,
+    closed_loop: Loop.empty(),
+    heard: proof_only([]),
+  }
 }
 
 pub fn RutDetector.record(edit self, position: Size, patience: Int?) {
-  claim @heard == old @heard + [position]
+  claim @heard == old @heard + [position] and identical(@closed_loop, old @closed_loop)
   claim @repeats_in_a_row
-    == if was_heard_lately(old @heard, position, patience) { old @repeats_in_a_row + 1 } else { 0 }
+    == if (old self).counts_as_repeat(position, patience) { old @repeats_in_a_row + 1 } else { 0 }
 
   if @is_repeat(position, patience) { @repeats_in_a_row += 1 } else { @repeats_in_a_row = 0 }
   @last_played_at[position] = @step_count
@@ -31,19 +41,21 @@ pub fn RutDetector.record(edit self, position: Size, patience: Int?) {
   @heard = proof_only(@heard + [position])
 }
 
-// Says whether a position was played within the last `patience` steps.
+// Says whether a position was played within the last `patience` steps, or is in the closed loop.
 pub fn RutDetector.is_repeat(self, position: Size, patience: Int?) -> Bool {
-  claim result == was_heard_lately(@heard, position, patience)
+  claim result == @counts_as_repeat(position, patience)
 
   steps = patience else return false
-  @last_played_at.get(position) is some(step) and @step_count - step <= steps
+  @closed_loop.has(position)
+    or (@last_played_at.get(position) is some(step) and @step_count - step <= steps)
 }
 
 pub fn RutDetector.is_in_rut(self, patience: Int?) -> Bool {
   patience is some(steps) and @repeats_in_a_row >= steps
 }
 
-pub spec fn was_heard_lately(heard: [Size], position: Int, patience: Int?) -> Bool {
+pub spec fn RutDetector.counts_as_repeat(self, position: Int, patience: Int?) -> Bool {
   patience is some(steps)
-    and any step in max(heard.size - steps, 0)..heard.size { heard[step] == position }
+    and (@closed_loop.covers(position)
+      or any step in max(@heard.size - steps, 0)..@heard.size { @heard[step] == position })
 }

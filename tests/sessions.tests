@@ -11,8 +11,9 @@ data Judge {
   source: List<Entry> = [],
   banned: Set<Int> = Set(),
   heard: List<Int> = [],
-  // For each step, whether it replayed a position that was heard within the patience of the time.
+  // For each step, whether it was a repeat, by the patience of the time.
   repeats: List<Bool> = [],
+  closed_loop: Set<Int> = Set(),
   has_restarted: Bool = false,
   // The moves that were made in a rut, to show that a test reaches them.
   moves_in_ruts: Set<Move> = Set(),
@@ -39,6 +40,27 @@ fn Judge.run_length_with(self, position: Int) -> Int {
 
 fn Judge.is_in_rut(self, patience: Int?) -> Bool {
   patience is some(steps) and @repeats.last_items(steps).count(is_repeat => is_repeat) == steps
+}
+
+// Follows the keys from the walk's place, to see if they have to come round to it again. If so, it
+// returns the positions that they could be played from, and those of their contexts.
+fn Judge.find_loop(self, length: Int, patience: Int) -> Set<Int> {
+  if @place() < length { return Set() }
+  keys = @source.map(entry => entry.key)
+  unbanned = List.filled_by(keys.size, at => at).filter(at => not @banned.has(at))
+  var passage = copy keys[@place() - length..@place()], found = Set<Int>()
+  for _ in 0..patience {
+    choices =
+      unbanned.filter(at => at >= length and keys[at - length..at] == passage.last_items(length))
+    if Set.of(choices.map(at => keys[at])).size != 1 { break }
+    for at in choices { found.extend(List.filled_by(length + 1, back => at - back)) }
+    passage.push(keys[choices[0]])
+    if passage.last_items(length) == passage[..length] {
+      return if unbanned.all(at => found.has(at)) { Set() } else { found }
+    }
+  }
+
+  Set()
 }
 
 // Keeps the choices that are wanted, unless none is.
@@ -78,7 +100,8 @@ fn Judge.hear(edit self, played: Step<Text, Int>?, guide: Int?, preferences: Pre
     expect (step.move == :break) == (seamless.is_empty() or must_break_to_label)
   }
 
-  heard_lately = @heard.last_items(preferences.patience else 0)
+  var heard_lately = Set.of(@heard.last_items(preferences.patience else 0))
+  if preferences.patience is not none { heard_lately.add_all(@closed_loop) }
   ways_out = allowed.filter(position => is_in_rut and not heard_lately.has(position))
   must_break_out = not ways_out.is_empty() and not ways_out.any(position => seamless.has(position))
   can_break_to_label = preferences.guidance == :insist
@@ -100,6 +123,9 @@ fn Judge.hear(edit self, played: Step<Text, Int>?, guide: Int?, preferences: Pre
   @repeats.push(heard_lately.has(step.position))
   @heard.push(step.position)
   @has_restarted = false
+  if preferences.patience is some(steps) and @heard.size % steps == 0 {
+    @closed_loop = @find_loop(preferences.min_context, steps)
+  }
 }
 
 fn learn(edit player: Player, edit judge: Judge, key: Int, label: Int?) {
@@ -168,7 +194,7 @@ test "every step keeps the rules while the source, bans and preferences change" 
 }
 
 // A busy session seldom stays in one place for long enough to run out of patience. So this one's
-// source ends in a short loop, and nothing changes but the guide.
+// source ends in a loop, and nothing changes but the guide.
 fn run_quiet_session(seed: u64, patience: Positive) -> Judge {
   var rng = random.new(seed), judge = Judge {}
   var player = Player.new(Preferences { ..random_preferences(edit rng), patience })
@@ -180,7 +206,7 @@ fn run_quiet_session(seed: u64, patience: Positive) -> Judge {
     learn(edit player, edit judge, rng.below(5), random_label(edit rng))
   }
 
-  for at in 0..8 {
+  for at in 0..if rng.chance(0.7) { 8 } else { 50 } {
     learn(edit player, edit judge, at % period, random_label(edit rng))
   }
 

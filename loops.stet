@@ -1,0 +1,140 @@
+// Finds a closed loop: a passage that goes round and round, with no choice of key and no way out by
+// a copy or an ordinary jump. The source may have it many times, as it has a held note, so the walk
+// can be stuck there and seldom play the same position twice.
+import ./bans { Bans }
+import ./oracle { Oracle, have_same_context }
+
+// `positions` are the ones that the walk goes round. The `lead_in` items before each of them are
+// its context, so they have the loop's keys too, and count as part of it.
+pub type Loop { positions: List<Size>, lead_in: Size }
+  claim @positions.is_sorted()
+
+pub fn Loop.empty() -> Loop {
+  claim result.is_empty()
+
+  Loop { positions: [], lead_in: 0 }
+}
+
+// Returns the closed loop that the walk goes round from `start`, if it has at most `max_length`
+// keys. Otherwise, or if nothing else may be played, it returns an empty one.
+pub fn find_loop<K: Key + Copy + Owned>(
+  oracle: Oracle<K>,
+  bans: Bans,
+  start: Size,
+  min_context: Size,
+  max_length: Int,
+) -> Loop {
+  require start <= oracle.keys.size
+  spec keys = oracle.keys
+  claim result.is_empty() or result.is_closed(keys, bans, start, min_context)
+
+  var positions = List<Size>(), tried = Set<Size>(), place = start
+  for _ in 0..max_length {
+    invariant place <= keys.size
+    invariant offers_no_choice(keys, bans, min_context, positions)
+    invariant leads_into(keys, bans, min_context, start, positions) or place == start
+    invariant every position in positions {
+      leads_into(keys, bans, min_context, position + 1, positions)
+        or have_same_context(keys, position + 1, place, min_context)
+        or position + 1 == place
+    }
+
+    choices = oracle.places_like(place, min_context)
+      .filter(position => position < oracle.keys.size and not bans.has(position))
+    first = choices.first() else break
+    if choices.any(position => oracle.keys[position] != oracle.keys[first]) { break }
+
+    // The way from `start` leads into a loop, but doesn't come back.
+    if not tried.add(first) { break }
+
+    positions.extend(choices)
+    place = first + 1
+    if oracle.contexts_match(start, place, min_context) {
+      prove leads_into(keys, bans, min_context, start, positions)
+      prove leads_into(keys, bans, min_context, place, positions)
+      prove every position in positions {
+        leads_into(keys, bans, min_context, position + 1, positions)
+      }
+
+      prove offers_no_choice(keys, bans, min_context, positions)
+      spec unsorted = positions
+      found = Loop { positions: positions.sorted(), lead_in: min_context }
+      prove every position: Size { found.positions.has(position) == unsorted.has(position) }
+      prove found.is_closed(keys, bans, start, min_context)
+      for position in 0..oracle.keys.size {
+        if not found.has(position) and not bans.has(position) { return found }
+      }
+
+      break
+    }
+  }
+
+  Loop.empty()
+}
+
+pub fn Loop.has(self, position: Size) -> Bool {
+  claim result == @covers(position)
+
+  next = @positions.partition_point(other => other < position)
+  next < @positions.size and @positions[next] - position <= @lead_in
+}
+
+pub spec fn Loop.is_empty(self) -> Bool { @positions.is_empty() }
+
+// Says that from `start`, no copy or ordinary jump ever leaves the loop or has a choice of key.
+pub spec fn Loop.is_closed<K: Exact + Equal>(
+  self,
+  keys: [K],
+  bans: Bans,
+  start: Int,
+  min_context: Int,
+) -> Bool {
+  @lead_in == min_context
+    and leads_into(keys, bans, min_context, start, @positions)
+    and (every position in @positions {
+      leads_into(keys, bans, min_context, position + 1, @positions)
+    })
+    and offers_no_choice(keys, bans, min_context, @positions)
+}
+
+pub spec fn Loop.covers(self, position: Int) -> Bool {
+  any other in @positions { position <= other <= position + @lead_in }
+}
+
+spec fn leads_into<K: Exact + Equal>(
+  keys: [K],
+  bans: Bans,
+  min_context: Int,
+  place: Int,
+  positions: [Size],
+) -> Bool {
+  every next: Size {
+    if leads_to(keys, bans, min_context, place, next) { positions.has(next) }
+  }
+}
+
+spec fn offers_no_choice<K: Exact + Equal>(
+  keys: [K],
+  bans: Bans,
+  min_context: Int,
+  positions: [Size],
+) -> Bool {
+  every position in positions {
+    position < keys.size and every other: Size {
+      if leads_to(keys, bans, min_context, position, other) { keys[other] == keys[position] }
+    }
+  }
+}
+
+// Says whether a copy or an ordinary jump from `place` could play `next`.
+spec fn leads_to<K: Exact + Equal>(
+  keys: [K],
+  bans: Bans,
+  min_context: Int,
+  place: Int,
+  next: Size,
+) -> Bool {
+  next < keys.size
+    and not bans.has(next)
+    and (next == place or have_same_context(keys, place, next, min_context))
+}
