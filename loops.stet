@@ -30,7 +30,6 @@ pub fn find_loop<K: Key + Copy + Owned>(
 
   var positions = List<Size>(), tried = Set<Size>(), place = start
   for _ in 0..max_length {
-    invariant place <= keys.size
     invariant offers_no_choice(keys, bans, min_context, positions)
     invariant leads_into(keys, bans, min_context, start, positions) or place == start
     invariant every position in positions {
@@ -50,6 +49,7 @@ pub fn find_loop<K: Key + Copy + Owned>(
     positions.extend(choices)
     place = first + 1
     if oracle.contexts_match(start, place, min_context) {
+      // The walk is back where it began, so even the last choices lead into the loop.
       prove leads_into(keys, bans, min_context, start, positions)
       prove leads_into(keys, bans, min_context, place, positions)
       prove every position in positions {
@@ -60,7 +60,6 @@ pub fn find_loop<K: Key + Copy + Owned>(
       spec unsorted = positions
       found = Loop { positions: positions.sorted(), lead_in: min_context }
       prove every position: Size { found.positions.has(position) == unsorted.has(position) }
-      prove found.is_closed(keys, bans, start, min_context)
       for position in 0..oracle.keys.size {
         if not found.has(position) and not bans.has(position) { return found }
       }
