@@ -77,6 +77,7 @@ pub type Improviser<Item: Copy + Owned, K: Key + Copy + Owned, Label: Equal + Co
   claim @run.length <= @run.end <= @items.size
 
 pub fn Improviser.new(preferences: Preferences = Preferences {}) -> Improviser<Item, K, Label> {
+  claim identical(result.preferences, preferences) and result.is_new_phrase
   claim result.items.is_empty() and result.run_length() == 0
   claim result.heard().is_empty() and result.repeats_in_a_row() == 0
   claim result.ruts.closed_loop.is_empty()
