@@ -62,7 +62,7 @@ A repeat is a step that replays a position heard within the last `patience` step
 
 The index is a factor oracle, built one item at a time in linear space. It keeps a few more transitions than the textbook's, which overlooks some repeats.
 
-A step costs at worst a few passes over the source. In bench/main.stet, with 10,000 items, steps took under 0.1 ms on average. With a million, learning them all took under a second and about 230 MB, and the slowest step took about 75 ms.
+A step costs at worst a few passes over the source, and a single `learn` at worst one, as when it ends a very long held note. In bench/main.stet, with 10,000 items, steps took under 0.1 ms on average. With a million, learning them all took under a second and about 230 MB, and the slowest step took about 75 ms.
 
 ## What's proved
 
@@ -70,7 +70,7 @@ A step costs at worst a few passes over the source. In bench/main.stet, with 10,
 - There's no needless break. A break always does something that each possible copy or jump wouldn't: it leaves a rut, or it has the guiding label under `:insist`. Under `:prefer`, a guided step only breaks if the same step with no guide would too.
 - The oracle finds every matching place, each once, and no other, in a source of any size.
 - If the guiding label may be played, the step has it, unless it's only preferred and a copy or jump avoids the break that it would take.
-- With no guide, a rut is left at the next step, if anything that wasn't heard lately may be played. With one, a way out is only passed over because of the label, as NOTES.md describes. Repeats are counted by the positions that were really played.
+- With no guide, a rut is left at the next step, if anything may be played that isn't a repeat. With one, a way out is only passed over because of the label, as NOTES.md describes. Repeats are counted by the positions that were really played, and by the closed loop that was last found.
 - A passage is only taken for a closed loop if, at that moment, no copy or jump leaves it or has a choice of key.
 - No run is longer than `max_run`, whatever is learned or banned meanwhile, and even across a restart.
 - A banned position is never played, and `ban` and `unban` change exactly their range.
