@@ -1,13 +1,7 @@
 # Notes
 
 ## Open questions
-- **What does "recency" prefer?** It's read as a taste for material that was learned lately. It could also mean avoiding what was played lately, and `patience` does some of that.
-- **Is freshness worth a break?** Some sources end in a loop that no ordinary jump leaves. By default the walk breaks out after 32 repeated steps, and `patience: none` turns that off.
 - **Should the walk also leave a long or varied ending?** It only notices the loops that README.md describes. With the defaults, a source that ends with a 40-note chorus three times, or with "xxxy" twenty times, plays nothing else if those contexts come nowhere earlier. Breaking out of any part that no jump leaves would cure that, but would also interrupt a rich piece to replay its count-in.
-- **Should a rut wait for a seamless way out?** It doesn't. If no copy or jump leaves the rut at the step when patience runs out, the walk breaks, even if one would a step later. Waiting would mean fewer breaks and longer ruts.
-- **Is a guiding label a wish or an order?** The spec calls it a preference, so by default it's never worth a break, and `:insist` makes it worth one. Either way, the music goes on when no item has the label.
-- **Should a guiding label hold the walk in a rut?** It can, for as long as you ask for it, since it outranks patience. A break has to land on the label if it can, so there's no break out of a rut while the label is only on what was just heard. And under `:prefer`, if the only seamless ways out lack the label while a seamless step inside the rut has it, the walk stays, even if a break could reach the label elsewhere. `:insist` makes that break.
-- **Does the item that a jump lands on count toward the run?** It does, which is the stricter reading. With a limit of 1, no two neighbors in the source are played in order.
 
 ## Rules that must always hold
 1. An ordinary jump is seamless: the keys before the place that it leaves and before the place where it lands are the same, for the length that I asked for.
@@ -18,6 +12,11 @@
 6. It keeps playing for as long as there's anything that these rules allow.
 
 ## Other rules
+- Recency favors what was learned lately, whatever was played lately.
+- A rut is worth a break, and doesn't wait for a seamless way out. If no copy or jump leaves it at the step when patience runs out, the walk breaks, even if one would a step later.
+- A guiding label is a wish unless it's insisted on. Either way, the music goes on when no item has the label.
+- A guiding label may hold the walk in a rut for as long as it's asked for. There's no break out of a rut while the label is only on repeats. And under `:prefer`, if the only seamless ways out lack the label while a seamless step inside the rut has it, the walk stays, even if a break could reach the label elsewhere. `:insist` makes that break.
+- The item that a jump lands on counts toward the run. With a limit of 1, no two neighbors in the source are played in order.
 - Banned items still count as context, so a jump can land just after a banned range.
 - A jump's context is that of the two places in the source. Just after a break, not all of it has been heard.
 - A place with fewer than `min_context` items before it matches nothing. With a `min_context` of 0, everything matches.

@@ -64,6 +64,8 @@ The index is a factor oracle, built one item at a time in linear space. It keeps
 
 A step costs at worst a few passes over the source, and a single `learn` at worst one, as when it ends a very long held note. In bench/main.stet, with 10,000 items, steps took under 0.1 ms on average. With a million, learning them all took under a second and about 230 MB, and the slowest step took about 75 ms.
 
+Adding very many separate bans out of order is slow, since each one moves all those after it: 100,000 in reverse take seconds. Add them in order of position if you can.
+
 ## What's proved
 
 - A step is marked as a jump exactly when it leaves the source's order and the preceding keys match, and any other such step is marked as a break. This doesn't rest on the oracle, since the keys are compared on every jump.
