@@ -1,6 +1,7 @@
 // Judges the walk as a listener would, by how long a trap holds it.
 import improvise { Improviser, Preferences, Step }
 import random
+import ./trap_model { all_traps }
 
 type Player = Improviser<Int, Int>
 
@@ -53,4 +54,60 @@ test "a ban closes a trap just as the end of the source does" {
   steps = play(edit player, 20_000, each(0..5))
   expect longest_stay(steps, 202, 319) <= 450
   expect steps.all(step => step.position < 320)
+}
+
+// A motif, several times over with a few slips. Its keys may or may not be in other sections too.
+fn random_section(edit rng: random.Rng) -> List<Int> {
+  lowest = 10 * rng.below(5)
+  key_count = rng.between(1, 8)
+  motif = List.filled_by(rng.between(1, 9), _ => lowest + rng.below(key_count))
+  List.filled_by(rng.between(1, 24), at => if rng.chance(0.05) {
+    lowest + rng.below(key_count)
+  } else {
+    motif[at % motif.size]
+  })
+}
+
+fn random_preferences(edit rng: random.Rng) -> Preferences {
+  Preferences {
+    min_context: rng.between(1, 3),
+    max_run: rng.between(1, 20),
+    continuity: F64(rng.below(5)) / 4.0,
+    recency_half_life: if rng.chance(0.5) { rng.between(1, 9) } else { none },
+    patience: rng.between(1, 12),
+  }
+}
+
+fn change_something(edit player: Player, edit rng: random.Rng) {
+  start = rng.below(player.items.size)
+  match rng.below(4) {
+    0 => player.preferences = random_preferences(edit rng)
+    1 => player.ban(start, start + rng.between(1, 9))
+    2 => player.unban(start, start + rng.between(1, 30))
+    else => teach(edit player, random_section(edit rng), "section")
+  }
+}
+
+test "no trap holds the walk for more than 3 * (size + patience) steps" (seed: u64) {
+  var rng = random.new(seed)
+  var player = Player.new(random_preferences(edit rng))
+  for _ in 0..rng.between(2, 3) { teach(edit player, random_section(edit rng), "section") }
+
+  for _ in 0..4 {
+    patience = player.preferences.patience else panic("only a limit is drawn")
+    banned = Set.of(List.filled_by(player.items.size, at => at).filter(at => player.is_banned(at)))
+    traps = all_traps(player.items, banned, player.preferences.min_context, patience)
+    restart_chance = [0.0, 0.0, 0.1, 1.0][rng.below(4)]
+    var stays = List.filled(traps.size, 0)
+    for _ in 0..rng.between(1, 400) {
+      if rng.chance(restart_chance) { player.restart() }
+      step = player.next(rng.next()) else break
+      for at, trap in traps {
+        stays[at] = if trap.has(step.position) { stays[at] + 1 } else { 0 }
+        expect stays[at] <= 3 * (trap.size + patience)
+      }
+    }
+
+    change_something(edit player, edit rng)
+  }
 }
