@@ -17,6 +17,24 @@ pub fn Bans.has(self, position: Size) -> Bool {
   is_odd(@edges.partition_point(edge => edge <= position))
 }
 
+// Returns the next position where a ban starts or stops, or `end` if that comes first.
+pub fn Bans.next_edge(self, position: Size, end: Size) -> Size {
+  next = @edges.partition_point(edge => edge <= position)
+  if next < @edges.size { min(@edges[next], end) } else { end }
+}
+
+// Counts the positions before `end` that aren't banned.
+pub fn Bans.count_allowed(self, end: Size) -> Size {
+  var count: Size = 0, position: Size = 0
+  while position < end {
+    edge = @next_edge(position, end)
+    if not @has(position) { count += edge - position }
+    position = edge
+  }
+
+  count
+}
+
 // Bans or allows the positions from `start` up to but not including `end`.
 pub fn Bans.set(edit self, start: Size, end: Size, is_banned: Bool) {
   require start <= end

@@ -6,7 +6,10 @@ test "it agrees with a flag for each position" (changes: List<(Position, Positio
   for (a, b, is_banned) in changes {
     bans.set(min(a, b), max(a, b), is_banned)
     for position in min(a, b)..max(a, b) { flags[position] = is_banned }
-    for position, flag in flags { expect bans.has(position) == flag }
+    for position, flag in flags {
+      expect bans.has(position) == flag
+      expect bans.count_allowed(position) == flags[..position].count(other => not other)
+    }
   }
 }
 
