@@ -1,15 +1,16 @@
 # Notes
 
 ## Open questions
-- **Should the walk also leave a long or varied ending?** It only notices the loops that README.md describes. With the defaults, a source that ends with a 40-note chorus three times, or with "xxxy" twenty times, plays nothing else if those contexts come nowhere earlier. Breaking out of any part that no jump leaves would cure that, but would also interrupt a rich piece to replay its count-in.
+None.
 
 ## Rules that must always hold
 1. An ordinary jump is seamless: the keys before the place that it leaves and before the place where it lands are the same, for the length that I asked for.
-2. Any other jump is marked as a break, and while there's a seamless way to go on, I only get a break that my preferences call for: to have a label that I insist on, or to leave a rut that no seamless step leaves.
+2. Any other jump is marked as a break, and while there's a seamless way to go on, I only get a break that my preferences call for: to have a label that I insist on, to leave a rut that no seamless step leaves, or to leave a real trap where I've already heard its size in steps.
 3. I never hear more of the source in a row than my limit.
 4. Nothing in a range that I banned is played.
 5. Each item is the one that I fed in at the position that comes with it.
 6. It keeps playing for as long as there's anything that these rules allow.
+7. With patience and no guide, no trap holds the walk for more than 3 × (its size + `patience`) steps in a row, while the source, the bans and the preferences stay the same.
 
 ## Other rules
 - Recency favors what was learned lately, whatever was played lately.
@@ -26,6 +27,10 @@
 - A repeat is judged by the `patience` in force when it's played, so a step with none starts the count again. A restart doesn't.
 - The walk looks for a closed loop after every `patience` steps. What it finds counts as repeats until the next look, whatever is learned or unbanned meanwhile. A loop includes the `min_context` items that lead into it, and doesn't count if nothing else may be played.
 - A closed loop is judged by its keys, so it's left even if its items differ each time round.
+- The break out of a trap comes after its size plus twice the `patience` in steps there, or later if the walk hasn't noticed the trap by then.
+- The steps in a trap are counted by the positions that were played, even before those became a trap. A restart, or a break that lands inside, doesn't start the count again.
+- A break out of a trap may land in another one, or on the items that lead straight back in. In a rut, it has to leave that too.
+- There's no break out of a trap if a jump leaves it, as one may after a restart.
 - Lowering `max_run` to the length of the current run, or below it, ends that run at the next step.
 - A restart only moves the walk to the end of the source. If the new phrase begins with the item after the last one played, that's still the same run.
 - Nothing that was learned is ever forgotten.

@@ -54,9 +54,11 @@ You can change `player.preferences` between any two steps.
 | `continuity` | 0.8 | The chance of copying when a jump would also do. |
 | `recency_half_life` | none | Favors what was learned lately: a place that's this many items older is half as likely to be landed on. |
 | `guidance` | `:prefer` | If no copy or jump leads to the guiding label, `:prefer` plays another label, and `:insist` makes a break. |
-| `patience` | 32 | After this many repeats in a row, the walk is in a rut, and goes elsewhere, by a break if need be. The guiding label comes first, though, and can hold it there. With none it stays. |
+| `patience` | 32 | After this many repeats in a row, the walk is in a rut, and goes elsewhere, by a break if need be. It also leaves a trap. The guiding label comes first, though, and can hold it in either. With none it stays. |
 
-A repeat is a step that replays a position heard within the last `patience` steps, or that goes round a *closed loop*. That's a passage of up to `patience` keys, such as a held last note, which copies and jumps can only play over and over. However many times the source has it, the walk leaves within twice its patience. A longer loop, or one where jumps have a choice of key, can hold the walk for good. Raise `patience` for the first, and `min_context` for the second.
+A repeat is a step that replays a position heard within the last `patience` steps, or that goes round a *closed loop*. That's a passage of up to `patience` keys, such as a held last note, which copies and jumps can only play over and over. However many times the source has it, the walk leaves within twice its patience.
+
+A *trap* is a part of the source that copies and jumps lead all round and never out of, such as a last chorus in a new key, while more than `patience` unbanned items lie outside it. It can be of any length, and a ban can close one too. The walk enjoys a trap for at least as many steps as it has positions, unless something else takes it out, and then leaves by a break. With no guide, it plays at most 3 × (size + `patience`) steps in a row there, counted from the last change to the source, the bans or the preferences.
 
 ## How it works, and how fast
 

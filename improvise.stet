@@ -15,6 +15,7 @@ import ./bans { Bans }
 import ./loops { find_loop }
 import ./oracle { Oracle, have_same_context }
 import ./ruts { RutDetector }
+import ./traps { find_trap }
 
 pub type Positive = Int where it >= 1
 pub type Probability = F64 where 0.0 <= it <= 1.0
@@ -36,7 +37,8 @@ pub data Preferences {
   guidance: Guidance = :prefer,
   // The walk is in a rut after this many steps in a row that each replay a position that was heard
   // within as many steps, or after at most twice as many in a closed loop of up to this many keys.
-  // It then goes elsewhere, by a break if need be. With none, it stays.
+  // It then goes elsewhere, by a break if need be. After a while, it also breaks out of any part
+  // that no copy or jump leaves, if more items than this lie outside it. With none, it stays.
   patience: Positive? = 32,
 }
 
@@ -59,8 +61,15 @@ pub data Step<Item: Copy + Owned, Label: Copy + Owned = Text> {
 // The source positions that were last played in a row, up to but not including `end`.
 data Run { end: Size, length: Size }
 
+// A trap that the walk has been in from the step `since`, and the preferences that make it one.
+data Trap { positions: Set<Size>, since: Size, min_context: Size, patience: Positive }
+
 // What a search asks of a position, besides that it may be played. If `label` is none, any will do.
-data Wish<Label: Copy + Owned> { label: Label?, must_be_fresh: Bool = false }
+data Wish<Label: Copy + Owned> {
+  label: Label?,
+  must_be_fresh: Bool = false,
+  must_leave_trap: Bool = false,
+}
 
 pub type Improviser<Item: Copy + Owned, K: Key + Copy + Owned, Label: Equal + Copy + Owned = Text> {
   // You can change these between any two steps.
@@ -70,6 +79,8 @@ pub type Improviser<Item: Copy + Owned, K: Key + Copy + Owned, Label: Equal + Co
   oracle: Oracle<K>,
   bans: Bans,
   ruts: RutDetector,
+  // This is none until a trap is noticed, and again after any change that might have opened it.
+  trap: Trap?,
   run: Run,
   is_new_phrase: Bool,
 }
@@ -90,6 +101,7 @@ pub fn Improviser.new(preferences: Preferences = Preferences {}) -> Improviser<I
     oracle: Oracle.new(),
     bans: Bans.new(),
     ruts: RutDetector.new(),
+    trap: none,
     run: Run { end: 0, length: 0 },
     is_new_phrase: true,
   }
@@ -102,8 +114,15 @@ pub fn Improviser.learn(edit self, take item: Item, take key: K, take label: Lab
   claim identical(@items, old @items + [old item])
   claim identical(@keys(), (old self).keys() + [old key])
   claim identical(@labels, old @labels + [old label])
-  claim identical(self, Improviser { ..old self, items: @items, labels: @labels, oracle: @oracle })
+  claim identical(self, Improviser {
+    ..old self,
+    items: @items,
+    labels: @labels,
+    oracle: @oracle,
+    trap: none,
+  })
 
+  @trap = none
   @items.push(item)
   @labels.push(label)
   @oracle.push(key)
@@ -113,22 +132,24 @@ pub fn Improviser.learn(edit self, take item: Item, take key: K, take label: Lab
 // yet. Their keys still count as context for a jump that lands just after them.
 pub fn Improviser.ban(edit self, start: Size, end: Size) {
   require start <= end
-  claim identical(self, Improviser { ..old self, bans: @bans })
+  claim identical(self, Improviser { ..old self, bans: @bans, trap: none })
   claim every position: Size {
     @is_banned(position) == ((old self).is_banned(position) or start <= position < end)
   }
 
+  @trap = none
   @bans.set(start, end, true)
 }
 
 // Lets a range be played again, whichever bans covered it.
 pub fn Improviser.unban(edit self, start: Size, end: Size) {
   require start <= end
-  claim identical(self, Improviser { ..old self, bans: @bans })
+  claim identical(self, Improviser { ..old self, bans: @bans, trap: none })
   claim every position: Size {
     @is_banned(position) == ((old self).is_banned(position) and not (start <= position < end))
   }
 
+  @trap = none
   @bans.set(start, end, false)
 }
 
@@ -152,6 +173,7 @@ pub fn Improviser.next(edit self, random_number: u64, guide: Label? = none) -> S
     run: @run,
     is_new_phrase: @is_new_phrase,
     ruts: @ruts,
+    trap: @trap,
   })
 
   claim if result is some(step) { (old self).may_play(step.position) }
@@ -196,11 +218,13 @@ pub fn Improviser.next(edit self, random_number: u64, guide: Label? = none) -> S
   claim if result is some(step) { (old self).heeds_guide(step.position, guide) }
   claim if result is some(step) { (old self).heeds_patience(step.position, guide) }
 
+  @look_for_trap()
   var rng = random.new(random_number)
   position = try @choose(guide, edit rng)
   from = @place()
   move = @move_to(position)
 
+  if not @is_in_trap(position) { @trap = none }
   @run = Run { end: position + 1, length: if position == @run.end { @run.length + 1 } else { 1 } }
   @is_new_phrase = false
   @ruts.record(position, @preferences.patience)
@@ -229,6 +253,26 @@ fn Improviser.look_for_loop(edit self) {
   }
 }
 
+// A look costs more the larger the trap that it can find. So at every 64th step it's for a trap of
+// up to 64 positions, at every 128th for one of up to 128, and so on for each power of two that's
+// over the patience.
+fn Improviser.look_for_trap(edit self) {
+  min_context = @preferences.min_context
+  if @trap?.min_context != min_context or @trap?.patience != @preferences.patience { @trap = none }
+  patience = @preferences.patience else return
+  if @trap is not none or @run.end == 0 { return }
+
+  max_size = @ruts.step_count & (-@ruts.step_count)
+  if max_size <= patience { return }
+  positions = find_trap(@oracle, @bans, min_context, patience, @run.end - 1, max_size) else return
+  since = @ruts.within_since(positions)
+  @trap = Trap { positions, since, min_context, patience }
+}
+
+fn Improviser.is_in_trap(self, position: Size) -> Bool {
+  @trap is some(trap) and trap.positions.has(position)
+}
+
 // Takes the best kind of step that's possible.
 fn Improviser.choose(self, guide: Label?, edit rng: random.Rng) -> Size? {
   claim if result is some(position) { @may_play(position) }
@@ -239,6 +283,8 @@ fn Improviser.choose(self, guide: Label?, edit rng: random.Rng) -> Size? {
   claim if result is some(position) { @is_seamless(position) or @is_worth_a_break(position, guide) }
   claim if result is some(position) { @heeds_guide(position, guide) }
   claim if result is some(position) { @heeds_patience(position, guide) }
+
+  if @choose_trap_exit(guide, edit rng) is some(position) { return position }
 
   anything = Wish<Label> { label: none }
   if guide is not none {
@@ -252,6 +298,23 @@ fn Improviser.choose(self, guide: Label?, edit rng: random.Rng) -> Size? {
   }
 
   @choose_onward(anything, edit rng) else @choose_anywhere(anything, edit rng)
+}
+
+// Chooses a break out of a trap, if the walk has been in one for long enough.
+fn Improviser.choose_trap_exit(self, guide: Label?, edit rng: random.Rng) -> Size? {
+  trap = try @trap
+
+  // A closed loop is left within twice the patience, so waiting that long lets it go first.
+  if @ruts.step_count - trap.since < trap.positions.size + 2 * trap.patience { return none }
+
+  // After a restart, a jump may lead out.
+  way_out = Wish<Label> { label: none, must_leave_trap: true }
+  if @choose_seamless(way_out, edit rng) is not none { return none }
+
+  // Like any break, it has to land on the label if it can, and to leave a rut.
+  label = if @can_play_any(Wish { label: guide }) { guide } else { none }
+  must_be_fresh = @ruts.is_in_rut(@preferences.patience)
+  @choose_anywhere(Wish { ..way_out, label, must_be_fresh }, edit rng)
 }
 
 // Chooses a seamless step, unless only a break leads out of a rut.
@@ -329,6 +392,15 @@ fn Improviser.can_play(self, position: Size, wish: Wish<Label>) -> Bool {
     and not @is_banned(position)
     and (position != @run.end or @run.length < @preferences.max_run)
     and not (wish.must_be_fresh and @ruts.is_repeat(position, @preferences.patience))
+    and not (wish.must_leave_trap and @is_in_trap(position))
+}
+
+fn Improviser.can_play_any(self, wish: Wish<Label>) -> Bool {
+  for position in 0..@items.size {
+    if @can_play(position, wish) { return true }
+  }
+
+  false
 }
 
 fn choose_by_recency(positions: [Size], half_life: Positive?, edit rng: random.Rng) -> Size? {
@@ -436,4 +508,5 @@ spec fn Improviser.meets(self, position: Size, wish: Wish<Label>) -> Bool {
   @may_play(position)
     and (wish.label is none or @has_label(position, wish.label))
     and not (wish.must_be_fresh and @is_repeat(position))
+    and not (wish.must_leave_trap and @is_in_trap(position))
 }

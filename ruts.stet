@@ -54,6 +54,16 @@ pub fn RutDetector.is_in_rut(self, patience: Int?) -> Bool {
   patience is some(steps) and @repeats_in_a_row >= steps
 }
 
+// Returns the step from which nothing has been played but `positions`.
+pub fn RutDetector.within_since(self, positions: Set<Size>) -> Size {
+  var since: Size = 0
+  for position, step in @last_played_at {
+    if step >= since and not positions.has(position) { since = step + 1 }
+  }
+
+  since
+}
+
 pub spec fn RutDetector.counts_as_repeat(self, position: Int, patience: Int?) -> Bool {
   patience is some(steps)
     and (@closed_loop.covers(position)

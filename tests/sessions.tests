@@ -2,6 +2,7 @@
 // The judge searches a plain list, and shares no code with the package.
 import improvise { Improviser, Move, Positive, Preferences, Step }
 import random
+import ./trap_model { all_traps }
 
 type Player = Improviser<Text, Int, Int>
 
@@ -17,6 +18,8 @@ data Judge {
   has_restarted: Bool = false,
   // The moves that were made in a rut, to show that a test reaches them.
   moves_in_ruts: Set<Move> = Set(),
+  // The same, for the breaks that only a trap called for.
+  trap_breaks: Int = 0,
 }
 
 fn Judge.place(self) -> Int {
@@ -63,6 +66,13 @@ fn Judge.find_loop(self, length: Int, patience: Int) -> Set<Int> {
   Set()
 }
 
+// Returns the trap where the walk has just played its size in steps, if there is one.
+fn Judge.heard_out_trap(self, preferences: Preferences) -> Set<Int>? {
+  patience = try preferences.patience
+  traps = all_traps(@source.map(entry => entry.key), @banned, preferences.min_context, patience)
+  traps.first_where(trap => @heard.last_items(trap.size).count(at => trap.has(at)) == trap.size)
+}
+
 // Keeps the choices that are wanted, unless none is.
 fn narrow(choices: [Int], wanted: [Int]) -> List<Int> {
   kept = choices.filter(position => wanted.has(position))
@@ -96,8 +106,14 @@ fn Judge.hear(edit self, played: Step<Text, Int>?, guide: Int?, preferences: Pre
   if step.move == :break and not guided.is_empty() { expect step.label == guide }
 
   is_in_rut = @is_in_rut(preferences.patience)
+  breaks_out_of_trap = step.move == :break
+    and @heard_out_trap(preferences) is some(trap)
+    and not trap.has(step.position)
+    and seamless.all(position => trap.has(position))
   if not is_in_rut {
-    expect (step.move == :break) == (seamless.is_empty() or must_break_to_label)
+    must_break = seamless.is_empty() or must_break_to_label
+    expect (step.move == :break) == (must_break or breaks_out_of_trap)
+    if breaks_out_of_trap and not must_break { @trap_breaks += 1 }
   }
 
   var heard_lately = Set.of(@heard.last_items(preferences.patience else 0))
@@ -112,6 +128,13 @@ fn Judge.hear(edit self, played: Step<Text, Int>?, guide: Int?, preferences: Pre
   var choices = allowed
   if not guided.is_empty() and not can_break_to_label { choices = seamless }
   choices = narrow(narrow(narrow(choices, guided), ways_out), seamless)
+
+  // A break out of a trap may be made instead. tests/traps.tests checks that one comes in time.
+  if breaks_out_of_trap and not choices.has(step.position) {
+    choices =
+      (if is_in_rut { ways_out } else { allowed }).filter(position => not seamless.has(position))
+  }
+
   expect choices.has(step.position)
 
   is_certain = preferences.continuity == 0.0 or preferences.continuity == 1.0
@@ -231,6 +254,59 @@ test "ruts are met, and judged, with the default patience and with little" {
   }
 
   expect moves == Set.of(Move.all)
+}
+
+// This source ends in keys of its own, with enough variety to keep the walk out of ruts. The
+// changes are rare, so that a trap has often been noticed by the time that one opens it.
+fn run_trapped_session(seed: u64) -> Judge {
+  var rng = random.new(seed), judge = Judge {}
+  var player = Player.new(Preferences {
+    ..random_preferences(edit rng),
+    min_context: rng.between(1, 2),
+    patience: rng.between(2, 8),
+  })
+
+  for _ in 0..rng.between(3, 12) {
+    learn(edit player, edit judge, rng.below(6), random_label(edit rng))
+  }
+
+  for _ in 0..rng.between(8, 24) {
+    learn(edit player, edit judge, 6 + rng.below(2), random_label(edit rng))
+  }
+
+  var guide: Int? = none
+  for _ in 0..400 {
+    position = rng.below(judge.source.size)
+    match rng.below(200) {
+      0 => player.preferences.min_context = rng.between(0, 3)
+      1 => player.preferences.patience = if rng.chance(0.8) { rng.between(2, 14) } else { none }
+      2 => learn(edit player, edit judge, rng.between(5, 7), random_label(edit rng))
+      3 | 4 => {
+        player.ban(position, position + 1)
+        judge.banned.add(position)
+      }
+      5 => {
+        player.unban(position, 1 << 56)
+        judge.banned.retain(other => other < position)
+      }
+      6..=9 => {
+        player.restart()
+        judge.has_restarted = true
+      }
+      10..=19 => guide = random_label(edit rng)
+      else => play(edit player, edit judge, rng.next(), guide)
+    }
+  }
+
+  judge
+}
+
+test "every step keeps the rules in a long session that falls into traps" (seed: u64) {
+  _ = run_trapped_session(seed)
+}
+
+test "breaks out of traps are met, and judged" {
+  expect List.filled_by(20, seed => run_trapped_session(u64(seed)).trap_breaks).sum() >= 20
 }
 
 test "every step keeps the rules with each preference at the ends of its range" {

@@ -56,6 +56,100 @@ test "a ban closes a trap just as the end of the source does" {
   expect steps.all(step => step.position < 320)
 }
 
+// The numbers were recorded before the package knew of traps.
+test "a source with no trap plays the steps that it always has" {
+  var player = song_with_coda()
+  steps = play(edit player, 20_000, 1)
+  expect (steps.sum(step => Int(step.position)), steps.count(step => step.move == :break))
+    == (4_879_466, 402)
+}
+
+fn has_no_break(steps: [Step<Int>]) -> Bool { steps.all(step => step.move != :break) }
+
+fn breaks_to_below(steps: [Step<Int>], end: Int) -> Bool {
+  steps.any(step => step.move == :break and step.position < end)
+}
+
+test "a piece is only interrupted if more than its patience lies outside" {
+  seed = each(0..5)
+  var with_count_in = song(chorus(), verse_size: 30), with_verse = song(chorus(), verse_size: 31)
+  expect has_no_break(play(edit with_count_in, 20_000, seed))
+  expect breaks_to_below(play(edit with_verse, 451, seed), 33)
+}
+
+test "with no limit to its patience, it stays in a trap" {
+  var player = song(chorus())
+  player.preferences.patience = none
+  expect has_no_break(play(edit player, 20_000, each(0..5)))
+}
+
+type Change = ban_the_verse | raise_patience | drop_patience | match_everything
+
+// After 182 steps, the break would have been next.
+test "what has stopped being a trap is no reason for a break" {
+  change = each(Change.all)
+  var player = song(chorus(), verse_size: if change == :raise_patience { 31 } else { 200 })
+  _ = play(edit player, each(117, 128, 182), 1)
+  match change {
+    :ban_the_verse => player.ban(0, 200)
+    :raise_patience => player.preferences.patience = 33
+    :drop_patience => player.preferences.patience = none
+    :match_everything => player.preferences.min_context = 0
+  }
+
+  expect has_no_break(play(edit player, 20_000, 2))
+}
+
+test "a way out that's learned or unbanned is no reason for a break either" {
+  var player = song(chorus())
+  player.preferences.max_run = Int.max_value()  // Only a break could end a run in the verse.
+  way_back = [-1, -2]
+  is_learned_late = each(true, false)
+  if not is_learned_late {
+    // The last two keys send a new phrase to the chorus.
+    teach(edit player, way_back + [38, 39], "coda")
+    player.ban(320, 324)
+  }
+
+  expect has_no_break(play(edit player, 182, 1))
+  if is_learned_late { teach(edit player, way_back, "coda") } else { player.unban(320, 324) }
+  expect has_no_break(play(edit player, 2000, 2))
+}
+
+test "a restart that leads out of a trap by a jump needs no break" {
+  var player = song(chorus())
+  player.ban(320, 1 << 56)
+  _ = play(edit player, 1, 1)
+  teach(edit player, [-1, -2], "coda")
+  expect has_no_break(play(edit player, 181, 1))
+  player.restart()
+  expect player.next(0)
+    == Step<Int> { item: -3, label: "verse", position: 2, from: 322, move: :jump }
+}
+
+test "learning at every step doesn't keep the walk in a trap that stays one" {
+  var player = song(chorus()), steps = List<Step<Int>>()
+  player.ban(320, 321)
+  for number in 0..451 {
+    steps += play(edit player, 1, number)
+    teach(edit player, [1000 + number], "solo")
+  }
+
+  expect longest_stay(steps, 202, 319) <= 450
+}
+
+test "recency weighs where a break out of a trap lands" {
+  var player = song(chorus()), counts = List.filled(202, 0)
+  _ = play(edit player, 182, 1)
+  player.preferences.recency_half_life = 1
+  for number in 0..2000 {
+    var tried = copy player
+    counts[play(edit tried, 1, number)[0].position] += 1
+  }
+
+  for age, expected in [1000, 500, 250] { expect (counts[201 - age] - expected).abs() <= 70 }
+}
+
 // A motif, several times over with a few slips. Its keys may or may not be in other sections too.
 fn random_section(edit rng: random.Rng) -> List<Int> {
   lowest = 10 * rng.below(5)
