@@ -1,7 +1,7 @@
 # Notes
 
 ## Open questions
-None.
+- **Should a guide hold the walk in a trap if its label is outside the trap too?** In the ticket's case 6, "chorus" holds it, though positions 200 and 201 have that label and lie outside. A rut, though, is left for a labeled way out. To keep both, the items that lead into a trap count as part of it here, as they do for a closed loop, and a label that's anywhere else doesn't hold the walk. The other reading is that any seamless step with the label holds it.
 
 ## Rules that must always hold
 1. An ordinary jump is seamless: the keys before the place that it leaves and before the place where it lands are the same, for the length that I asked for.
@@ -30,6 +30,7 @@ None.
 - The break out of a trap comes after its size plus twice the `patience` in steps there, or later if the walk hasn't noticed the trap by then.
 - The steps in a trap are counted by the positions that were played, even before those became a trap. A restart, or a break that lands inside, doesn't start the count again.
 - A break out of a trap may land in another one, or on the items that lead straight back in. In a rut, it has to leave that too.
+- A guiding label holds the walk in a trap if it's in there, and on nothing else that's unbanned but the `min_context` items that lead in. Those steps count, so the walk may leave as soon as the guide changes.
 - There's no break out of a trap if a jump leaves it, as one may after a restart.
 - Lowering `max_run` to the length of the current run, or below it, ends that run at the next step.
 - A restart only moves the walk to the end of the source. If the new phrase begins with the item after the last one played, that's still the same run.

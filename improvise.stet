@@ -62,7 +62,14 @@ pub data Step<Item: Copy + Owned, Label: Copy + Owned = Text> {
 data Run { end: Size, length: Size }
 
 // A trap that the walk has been in from the step `since`, and the preferences that make it one.
-data Trap { positions: Set<Size>, since: Size, min_context: Size, patience: Positive }
+data Trap<Label: Copy + Owned> {
+  positions: Set<Size>,
+  since: Size,
+  min_context: Size,
+  patience: Positive,
+  // The guides that were found to belong to this trap, so that each costs only one pass.
+  own_labels: List<Label> = [],
+}
 
 // What a search asks of a position, besides that it may be played. If `label` is none, any will do.
 data Wish<Label: Copy + Owned> {
@@ -80,7 +87,7 @@ pub type Improviser<Item: Copy + Owned, K: Key + Copy + Owned, Label: Equal + Co
   bans: Bans,
   ruts: RutDetector,
   // This is none until a trap is noticed, and again after any change that might have opened it.
-  trap: Trap?,
+  trap: Trap<Label>?,
   run: Run,
   is_new_phrase: Bool,
 }
@@ -219,8 +226,9 @@ pub fn Improviser.next(edit self, random_number: u64, guide: Label? = none) -> S
   claim if result is some(step) { (old self).heeds_patience(step.position, guide) }
 
   @look_for_trap()
+  is_held = @is_held_by(guide)
   var rng = random.new(random_number)
-  position = try @choose(guide, edit rng)
+  position = try @choose(guide, is_held, edit rng)
   from = @place()
   move = @move_to(position)
 
@@ -273,8 +281,45 @@ fn Improviser.is_in_trap(self, position: Size) -> Bool {
   @trap is some(trap) and trap.positions.has(position)
 }
 
+// A closed loop is left within twice the patience, so waiting that long lets its rule go first.
+fn Improviser.is_tired_of_trap(self) -> Bool {
+  @trap is some(trap) and @ruts.step_count - trap.since >= trap.positions.size + 2 * trap.patience
+}
+
+// Says whether the guide keeps the walk in a trap that it's tired of.
+fn Improviser.is_held_by(edit self, guide: Label?) -> Bool {
+  if not @is_tired_of_trap() { return false }
+  label = guide else return false
+  edit trap = @trap else return false
+  if trap.own_labels.has(label) { return true }
+  if not trap.owns(label, @labels, @bans) { return false }
+  trap.own_labels.push(label)
+  true
+}
+
+// Says whether a label is in the trap, and on nothing else that's unbanned but the `min_context`
+// items that lead into it. As with a closed loop, a break to those would only start it again.
+fn Trap.owns<Label: Equal + Copy + Owned>(
+  self,
+  label: Label,
+  labels: [Label?],
+  bans: Bans,
+) -> Bool {
+  var is_inside = false, lead_in_start = labels.size
+  for position, other in reverse labels {
+    if @positions.has(position) {
+      lead_in_start = position - @min_context
+      if other == label { is_inside = true }
+    } else if other == label and position < lead_in_start and not bans.has(position) {
+      return false
+    }
+  }
+
+  is_inside
+}
+
 // Takes the best kind of step that's possible.
-fn Improviser.choose(self, guide: Label?, edit rng: random.Rng) -> Size? {
+fn Improviser.choose(self, guide: Label?, is_held: Bool, edit rng: random.Rng) -> Size? {
   claim if result is some(position) { @may_play(position) }
   claim if result is none {
     every position in 0..@items.size { not @may_play(position) }
@@ -284,7 +329,7 @@ fn Improviser.choose(self, guide: Label?, edit rng: random.Rng) -> Size? {
   claim if result is some(position) { @heeds_guide(position, guide) }
   claim if result is some(position) { @heeds_patience(position, guide) }
 
-  if @choose_trap_exit(guide, edit rng) is some(position) { return position }
+  if not is_held and @choose_trap_exit(guide, edit rng) is some(position) { return position }
 
   anything = Wish<Label> { label: none }
   if guide is not none {
@@ -302,10 +347,7 @@ fn Improviser.choose(self, guide: Label?, edit rng: random.Rng) -> Size? {
 
 // Chooses a break out of a trap, if the walk has been in one for long enough.
 fn Improviser.choose_trap_exit(self, guide: Label?, edit rng: random.Rng) -> Size? {
-  trap = try @trap
-
-  // A closed loop is left within twice the patience, so waiting that long lets it go first.
-  if @ruts.step_count - trap.since < trap.positions.size + 2 * trap.patience { return none }
+  if not @is_tired_of_trap() { return none }
 
   // After a restart, a jump may lead out.
   way_out = Wish<Label> { label: none, must_leave_trap: true }

@@ -1,5 +1,5 @@
 // Judges the walk as a listener would, by how long a trap holds it.
-import improvise { Improviser, Preferences, Step }
+import improvise { Guidance, Improviser, Preferences, Step }
 import random
 import ./trap_model { all_traps }
 
@@ -81,6 +81,53 @@ test "with no limit to its patience, it stays in a trap" {
   var player = song(chorus())
   player.preferences.patience = none
   expect has_no_break(play(edit player, 20_000, each(0..5)))
+}
+
+// Positions 200 and 201 have the label too, but they only lead back into the trap.
+test "a guide to the trap's own label holds the walk there, until it's dropped" {
+  var player = song(chorus())
+  player.preferences.guidance = each(Guidance.all)
+  expect has_no_break(play(edit player, 20_000, each(0..3), guide: "chorus"))
+  expect breaks_to_below(play(edit player, 1, 0), 202)
+}
+
+test "a preferred label outside a trap is reached by the break that leaves it" {
+  var player = song(chorus())
+  steps = play(edit player, 451, each(0..20), guide: "verse")
+  expect has_no_break(steps[..118]) and breaks_to_below(steps, 200)
+}
+
+test "a label that's both in and out of a trap only holds the walk while the rest is banned" {
+  var player = Player.new()
+  teach(edit player, [1000], "chorus")
+  teach(edit player, List.filled_by(199, at => -1 - at), "verse")
+  teach(edit player, chorus(), "chorus")
+  player.preferences.guidance = each(Guidance.all)
+  player.ban(0, 1)
+  expect has_no_break(play(edit player, 1000, 1, guide: "chorus"))
+  player.unban(0, 1)
+  landings = List.filled_by(30, seed => {
+    var tried = copy player
+    steps = play(edit tried, 451, seed, guide: "chorus")
+    steps.first_where(step => step.move == :break)?.position else panic("the walk was held")
+  })
+
+  expect Set.of(landings).keys().sorted() == [0, 200, 201]
+}
+
+test "a label that's only on the way into a trap is reached too" {
+  var player = song([])
+  teach(edit player, chorus()[..2], "pickup")
+  teach(edit player, chorus()[2..], "chorus")
+  steps = play(edit player, 451, 1, guide: "pickup")
+  expect steps.first_where(step => step.move == :break)?.label == "pickup"
+}
+
+test "a label that's unknown or banned doesn't hold the walk in a trap" {
+  var player = song_with_coda()
+  player.ban(320, 370)
+  player.preferences.guidance = each(Guidance.all)
+  expect longest_stay(play(edit player, 2000, 1, each("coda", "unknown")), 202, 319) <= 450
 }
 
 type Change = ban_the_verse | raise_patience | drop_patience | match_everything
