@@ -14,6 +14,7 @@ import random
 import ./bans { Bans }
 import ./loops { find_loop }
 import ./oracle { Oracle, have_same_context }
+import ./position_set { PositionSet }
 import ./ruts { RutDetector }
 import ./traps { find_trap }
 
@@ -63,7 +64,7 @@ data Run { end: Size, length: Size }
 
 // A trap that the walk has been in from the step `since`, and the preferences that make it one.
 data Trap<Label: Copy + Owned> {
-  positions: Set<Size>,
+  positions: PositionSet,
   since: Size,
   min_context: Size,
   patience: Positive,
@@ -283,7 +284,8 @@ fn Improviser.is_in_trap(self, position: Size) -> Bool {
 
 // A closed loop is left within twice the patience, so waiting that long lets its rule go first.
 fn Improviser.is_tired_of_trap(self) -> Bool {
-  @trap is some(trap) and @ruts.step_count - trap.since >= trap.positions.size + 2 * trap.patience
+  @trap is some(trap)
+    and @ruts.step_count - trap.since >= trap.positions.list.size + 2 * trap.patience
 }
 
 // Says whether the guide keeps the walk in a trap that it's tired of.

@@ -1,6 +1,7 @@
 // Notices when a walk is going round in a small circle. Jumps alone may never lead out of one: a
 // source that ends in "xyxy", and has no other "xy", can only go on with "xy" again.
 import ./loops { Loop }
+import ./position_set { PositionSet }
 
 pub type RutDetector {
   pub readonly step_count: Size,
@@ -55,7 +56,7 @@ pub fn RutDetector.is_in_rut(self, patience: Int?) -> Bool {
 }
 
 // Returns the step from which nothing has been played but `positions`.
-pub fn RutDetector.within_since(self, positions: Set<Size>) -> Size {
+pub fn RutDetector.within_since(self, positions: PositionSet) -> Size {
   var since: Size = 0
   for position, step in @last_played_at {
     if step >= since and not positions.has(position) { since = step + 1 }

@@ -21,8 +21,9 @@ test "it finds just the traps that the model does, up to the size that it's give
   traps = all_traps(oracle.keys, banned, min_context, patience)
   for start in 0..oracle.keys.size {
     if traps.first_where(trap => trap.has(start)) is some(trap) {
-      found = find_trap(oracle, bans, min_context, patience, start, trap.size) else Set()
-      expect Set.of(found.map(position => Int(position))) == trap
+      found =
+        find_trap(oracle, bans, min_context, patience, start, trap.size) else PositionSet.new()
+      expect Set.of(found.list.map(position => Int(position))) == trap
       expect find_trap(oracle, bans, min_context, patience, start, trap.size - 1) is none
     } else {
       expect find_trap(oracle, bans, min_context, patience, start, Int.max_value()) is none

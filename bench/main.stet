@@ -1,8 +1,6 @@
 // Times learning and playing, on ordinary sources and on the ones that are hardest for the package.
-import improvise { Improviser, Preferences }
+import improvise { Improviser, Positive, Preferences }
 import random
-
-const step_count = 500
 
 type Source = twelve_keys | two_keys | all_alike | all_different
 
@@ -15,7 +13,11 @@ fn key_at(source: Source, position: Int, edit rng: random.Rng) -> Int {
   }
 }
 
-fn time_steps(edit player: Improviser<Int, Int, Int>, guide: Int?) -> Text {
+fn time_steps(
+  edit player: Improviser<Int, Int, Int>,
+  guide: Int?,
+  step_count: Positive = 500,
+) -> Text {
   var total = 0s, slowest = 0s
   for number in 0..step_count {
     start = Clock.monotonic()
@@ -26,6 +28,18 @@ fn time_steps(edit player: Improviser<Int, Int, Int>, guide: Int?) -> Text {
   }
 
   "mean {total.micros() / step_count} us, slowest {slowest.micros()} us"
+}
+
+// The source ends with a chorus, three times over, and the walk has time to leave it.
+fn time_trap(size: Size, chorus_size: Positive) {
+  var player = Improviser<Int, Int, Int>.new()
+  for position in 0..size - 3 * chorus_size { player.learn(position, -1 - position, 0) }
+  for at in 0..3 * chorus_size { player.learn(player.items.size, at % chorus_size, 1) }
+
+  step_count = max(6 * chorus_size, 2000)
+  Console.print("{size} items, ending in a trap of about {3 * chorus_size}")
+  Console.print("  its own label:  {time_steps(edit player, 1, step_count)}")
+  Console.print("  no guide:       {time_steps(edit player, none)}")
 }
 
 fn main() {
@@ -44,5 +58,8 @@ fn main() {
       Console.print("  a known label:  {time_steps(edit player, 1)}")
       Console.print("  an unknown one: {time_steps(edit player, 99)}")
     }
+
+    time_trap(size, 40)
+    time_trap(size, size / 3 - 100)
   }
 }
