@@ -19,15 +19,28 @@ pub fn Bans.has(self, position: Size) -> Bool {
 
 // Returns the next position where a ban starts or stops, or `end` if that comes first.
 pub fn Bans.next_edge(self, position: Size, end: Size) -> Size {
+  require position < end
+  claim position < result <= end
+  claim every other in position..result { @has(other) == @has(position) }
+
   next = @edges.partition_point(edge => edge <= position)
   if next < @edges.size { min(@edges[next], end) } else { end }
 }
 
 // Counts the positions before `end` that aren't banned.
 pub fn Bans.count_allowed(self, end: Size) -> Size {
+  claim terminates
+  claim result == range_list(0, end).count(position => @allows(position))
+
   var count: Size = 0, position: Size = 0
   while position < end {
+    invariant position <= end and count == range_list(0, position).count(other => @allows(other))
+    decreases end - position
+
     edge = @next_edge(position, end)
+    proof range_list_join(0, position, edge)
+    prove range_list(position, edge).count(other => @allows(other))
+      == if @has(position) { 0 } else { edge - position }
     if not @has(position) { count += edge - position }
     position = edge
   }
@@ -48,6 +61,10 @@ pub fn Bans.set(edit self, start: Size, end: Size, is_banned: Bool) {
   @edges.remove_range(before, through)
   if is_odd(through) != is_banned { @edges.insert(before, end) }
   if is_odd(before) != is_banned { @edges.insert(before, start) }
+}
+
+pub spec fn Bans.allows(self, position: Int) -> Bool {
+  Size.of(position) is some(at) and not @has(at)
 }
 
 fn is_odd(count: Int) -> Bool { count % 2 == 1 }

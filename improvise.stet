@@ -285,7 +285,7 @@ fn Improviser.is_in_trap(self, position: Size) -> Bool {
 // A closed loop is left within twice the patience, so waiting that long lets its rule go first.
 fn Improviser.is_tired_of_trap(self) -> Bool {
   @trap is some(trap)
-    and @ruts.step_count - trap.since >= trap.positions.list.size + 2 * trap.patience
+    and (@ruts.step_count - trap.since - trap.positions.list.size) / 2 >= trap.patience
 }
 
 // Says whether the guide keeps the walk in a trap that it's tired of.

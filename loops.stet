@@ -27,6 +27,7 @@ pub fn find_loop<K: Key + Copy + Owned>(
   require start <= oracle.keys.size
   spec keys = oracle.keys
   claim result.is_empty() or result.is_closed(keys, bans, start, min_context)
+  claim result.is_empty() or result.leaves_something_out(keys.size, bans)
 
   var positions = List<Size>(), tried = Set<Size>(), place = start
   for _ in 0..max_length {
@@ -96,6 +97,10 @@ pub spec fn Loop.is_closed<K: Exact + Equal>(
     and offers_no_choice(keys, bans, min_context, @positions)
 }
 
+pub spec fn Loop.leaves_something_out(self, size: Int, bans: Bans) -> Bool {
+  any position in 0..size { bans.allows(position) and not @covers(position) }
+}
+
 pub spec fn Loop.covers(self, position: Int) -> Bool {
   any other in @positions { position <= other <= position + @lead_in }
 }
@@ -126,7 +131,7 @@ spec fn offers_no_choice<K: Exact + Equal>(
 }
 
 // Says whether a copy or an ordinary jump from `place` could play `next`.
-spec fn leads_to<K: Exact + Equal>(
+pub spec fn leads_to<K: Exact + Equal>(
   keys: [K],
   bans: Bans,
   min_context: Int,

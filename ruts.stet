@@ -57,12 +57,25 @@ pub fn RutDetector.is_in_rut(self, patience: Int?) -> Bool {
 
 // Returns the step from which nothing has been played but `positions`.
 pub fn RutDetector.within_since(self, positions: PositionSet) -> Size {
+  claim @is_within_since(positions.list, result)
+
   var since: Size = 0
   for position, step in @last_played_at {
+    invariant since <= @heard.size and (since == 0 or not positions.has(@heard[since - 1]))
+    invariant every other, last in @last_played_at {
+      _rest.has(other) or positions.has(other) or last < since
+    }
+
     if step >= since and not positions.has(position) { since = step + 1 }
   }
 
   since
+}
+
+pub spec fn RutDetector.is_within_since(self, positions: [Size], since: Int) -> Bool {
+  0 <= since <= @heard.size
+    and (since == 0 or not positions.has(@heard[since - 1]))
+    and every step in since..@heard.size { positions.has(@heard[step]) }
 }
 
 pub spec fn RutDetector.counts_as_repeat(self, position: Int, patience: Int?) -> Bool {
