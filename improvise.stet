@@ -10,13 +10,15 @@ pub module
 // A panic would stop the host's performance, so every index is proved.
 must only panic explicitly
 
+part proofs/stays
+
 import random
 import ./bans { Bans }
 import ./loops { find_loop }
 import ./oracle { Oracle, have_same_context }
 import ./position_set { PositionSet }
 import ./ruts { RutDetector }
-import ./traps { find_trap }
+import ./traps { find_trap, paths_in, trap_has_one_size, trap_is_closed }
 
 pub type Positive = Int where it >= 1
 pub type Probability = F64 where 0.0 <= it <= 1.0
@@ -94,6 +96,12 @@ pub type Improviser<Item: Copy + Owned, K: Key + Copy + Owned, Label: Equal + Co
 }
   claim @labels.size == @items.size and @oracle.keys.size == @items.size
   claim @run.length <= @run.end <= @items.size
+  claim @run.end == if @ruts.heard.last() is some(last) { last + 1 } else { 0 }
+  claim if @trap is some(trap) {
+    paths_in(@oracle.keys, @bans, trap.min_context).is_trap(trap.positions.list, trap.patience)
+      and @ruts.is_within_since(trap.positions.list, trap.since)
+      and trap.since < @ruts.heard.size
+  }
 
 pub fn Improviser.new(preferences: Preferences = Preferences {}) -> Improviser<Item, K, Label> {
   claim identical(result.preferences, preferences) and result.is_new_phrase
@@ -220,14 +228,35 @@ pub fn Improviser.next(edit self, random_number: u64, guide: Label? = none) -> S
     or @ruts.closed_loop.is_closed(@keys(), @bans, @place(), @preferences.min_context)
 
   claim if result is some(step) and step.move == :break {
-    (old self).is_worth_a_break(step.position, guide)
+    (old self).is_worth_a_break(step.position, guide) or any trap: List<Size> {
+      (old self).is_time_to_leave(trap) and not trap.has(step.position)
+    }
+  }
+
+  claim if guide is none and result is some(step) {
+    every trap: List<Size> {
+      if (old self).is_time_to_leave(trap) { step.move == :break and not trap.has(step.position) }
+    }
   }
 
   claim if result is some(step) { (old self).heeds_guide(step.position, guide) }
   claim if result is some(step) { (old self).heeds_patience(step.position, guide) }
 
+  proof trap_can_be_played(self)
   @look_for_trap()
   is_held = @is_held_by(guide)
+  proof trap_can_be_played(self)
+  proof there_is_one_trap(self)
+  prove if @can_break_out_of_trap() and @trap is some(trap) {
+    (old self).is_time_to_leave(trap.positions.list)
+  }
+
+  prove every trap: List<Size> {
+    if (old self).is_time_to_leave(trap) {
+      @is_trap(trap) and @has_stayed_in(trap, 1) and @can_break_out_of_trap()
+    }
+  }
+
   var rng = random.new(random_number)
   position = try @choose(guide, is_held, edit rng)
   from = @place()
@@ -266,17 +295,31 @@ fn Improviser.look_for_loop(edit self) {
 // up to 64 positions, at every 128th for one of up to 128, and so on for each power of two that's
 // over the patience.
 fn Improviser.look_for_trap(edit self) {
+  claim terminates
+  claim identical(self, Improviser { ..old self, trap: @trap })
+  claim if @trap is some(trap) {
+    @has_noticed_trap() and (old self).notices_trap(trap.positions.list.size)
+  }
+
+  claim if @trap is none {
+    every trap: List<Size> {
+      not (@is_trap(trap) and @has_stayed_in(trap, 1) and (old self).notices_trap(trap.size))
+    }
+  }
+
   min_context = @preferences.min_context
   if @trap?.min_context != min_context or @trap?.patience != @preferences.patience { @trap = none }
   patience = @preferences.patience else return
   if @trap is not none or @run.end == 0 { return }
 
-  max_size = @ruts.step_count & (-@ruts.step_count)
+  max_size = lowest_bit(@ruts.step_count)
   if max_size <= patience { return }
   positions = find_trap(@oracle, @bans, min_context, patience, @run.end - 1, max_size) else return
   since = @ruts.within_since(positions)
   @trap = Trap { positions, since, min_context, patience }
 }
+
+fn lowest_bit(number: Size) -> Int { number & (-number) }
 
 fn Improviser.is_in_trap(self, position: Size) -> Bool {
   @trap is some(trap) and trap.positions.has(position)
@@ -290,6 +333,16 @@ fn Improviser.is_tired_of_trap(self) -> Bool {
 
 // Says whether the guide keeps the walk in a trap that it's tired of.
 fn Improviser.is_held_by(edit self, guide: Label?) -> Bool {
+  claim terminates
+  claim identical(self, Improviser { ..old self, trap: @trap })
+  claim if old @trap is some(before) {
+    @trap is some(trap) and identical(trap, Trap { ..before, own_labels: trap.own_labels })
+  } else {
+    @trap is none
+  }
+
+  claim if guide is none { not result }
+
   if not @is_tired_of_trap() { return false }
   label = guide else return false
   edit trap = @trap else return false
@@ -327,7 +380,16 @@ fn Improviser.choose(self, guide: Label?, is_held: Bool, edit rng: random.Rng) -
     every position in 0..@items.size { not @may_play(position) }
   }
 
-  claim if result is some(position) { @is_seamless(position) or @is_worth_a_break(position, guide) }
+  claim if not is_held and guide is none and @can_break_out_of_trap() {
+    result is some(position) and not @is_in_trap(position)
+  }
+
+  claim if result is some(position) {
+    @is_seamless(position)
+      or @is_worth_a_break(position, guide)
+      or (@can_break_out_of_trap() and not @is_in_trap(position))
+  }
+
   claim if result is some(position) { @heeds_guide(position, guide) }
   claim if result is some(position) { @heeds_patience(position, guide) }
 
@@ -349,6 +411,16 @@ fn Improviser.choose(self, guide: Label?, is_held: Bool, edit rng: random.Rng) -
 
 // Chooses a break out of a trap, if the walk has been in one for long enough.
 fn Improviser.choose_trap_exit(self, guide: Label?, edit rng: random.Rng) -> Size? {
+  claim if result is some(position) {
+    @can_break_out_of_trap() and @may_play(position) and not @is_in_trap(position)
+  }
+
+  claim if result is some(position) {
+    @heeds_guide(position, guide) and @heeds_patience(position, guide)
+  }
+
+  claim if result is none and guide is none { not @can_break_out_of_trap() }
+
   if not @is_tired_of_trap() { return none }
 
   // After a restart, a jump may lead out.
@@ -440,6 +512,8 @@ fn Improviser.can_play(self, position: Size, wish: Wish<Label>) -> Bool {
 }
 
 fn Improviser.can_play_any(self, wish: Wish<Label>) -> Bool {
+  claim result == any position in 0..@items.size { @meets(position, wish) }
+
   for position in 0..@items.size {
     if @can_play(position, wish) { return true }
   }
@@ -504,8 +578,56 @@ pub spec fn Improviser.leaves_rut(self, position: Int) -> Bool {
   @preferences.patience is some(steps) and @repeats_in_a_row() >= steps and not @is_repeat(position)
 }
 
-// A break has to do what each seamless step wouldn't: leave a rut, or reach a label that's insisted
-// on.
+pub spec fn Improviser.is_trap(self, positions: [Size]) -> Bool {
+  @preferences.patience is some(steps)
+    and paths_in(@keys(), @bans, @preferences.min_context).is_trap(positions, steps)
+}
+
+pub spec fn Improviser.has_stayed_in(self, positions: [Size], steps: Int) -> Bool {
+  steps <= @heard().size
+    and every step in @heard().size - steps..@heard().size { positions.has(@heard()[step]) }
+}
+
+pub spec fn Improviser.has_noticed_trap(self) -> Bool {
+  @trap is some(trap)
+    and trap.min_context == @preferences.min_context
+    and trap.patience == @preferences.patience
+}
+
+// Says whether the next step would know that the walk is in a trap of this size.
+pub spec fn Improviser.notices_trap(self, size: Int) -> Bool {
+  @has_noticed_trap()
+    or (@preferences.patience is some(steps)
+      and lowest_bit(@ruts.step_count) >= max(size, steps + 1))
+}
+
+// The trap is a real one, the walk has enjoyed it for long enough, and only a break leaves it.
+pub spec fn Improviser.is_time_to_leave(self, trap: [Size]) -> Bool {
+  @is_trap(trap)
+    and @preferences.patience is some(steps)
+    and @has_stayed_in(trap, trap.size + 2 * steps)
+    and @notices_trap(trap.size)
+    and @only_a_break_leaves(trap)
+}
+
+// In a rut, the break has to leave that too.
+pub spec fn Improviser.only_a_break_leaves(self, trap: [Size]) -> Bool {
+  (every other in 0..@items.size {
+    if @may_play(other) and @is_seamless(other) { trap.has(other) }
+  })
+    and any other in 0..@items.size {
+      @may_play(other)
+        and not trap.has(other)
+        and not (@ruts.is_in_rut(@preferences.patience) and @is_repeat(other))
+    }
+}
+
+spec fn Improviser.can_break_out_of_trap(self) -> Bool {
+  @is_tired_of_trap() and @trap is some(trap) and @only_a_break_leaves(trap.positions.list)
+}
+
+// Unless it's out of a trap, a break has to do what each seamless step wouldn't: leave a rut, or
+// reach a label that's insisted on.
 pub spec fn Improviser.is_worth_a_break(self, position: Size, guide: Label?) -> Bool {
   every other in 0..@items.size {
     if @may_play(other) and @is_seamless(other) {

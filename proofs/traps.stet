@@ -324,3 +324,24 @@ pub proof fn trap_has_one_size<K: Exact + Equal>(
     pigeonhole(positions, position => position, trap)
   }
 }
+
+pub proof fn trap_is_closed<K: Exact + Equal>(
+  paths: Paths<K>,
+  patience: Int,
+  trap: [Size],
+  from: Size,
+) {
+  require paths.is_trap(trap, patience), trap.has(from), patience >= 0
+  claim paths.reaches_just(from, trap) and trap.all_distinct(position => position)
+  claim from < paths.keys.size and not paths.bans.has(from)
+  claim every to: Size {
+    if paths.is_step(from, to) { trap.has(to) }
+  }
+
+  claim any outside in 0..paths.keys.size {
+    paths.bans.allows(outside) and not trap.any(position => position == outside)
+  }
+
+  reached_is_allowed(paths, from)
+  steps_extend_paths(paths, from)
+}
