@@ -18,7 +18,10 @@ import ./loops { find_loop }
 import ./oracle { Oracle, have_same_context }
 import ./position_set { PositionSet }
 import ./ruts { RutDetector }
-import ./traps { find_trap, paths_in, trap_has_one_size, trap_is_closed }
+import ./traps {
+  find_trap, loop_covers_all_it_reaches, paths_in, trap_has_all_matches, trap_has_one_size,
+  trap_is_closed,
+}
 
 pub type Positive = Int where it >= 1
 pub type Probability = F64 where 0.0 <= it <= 1.0
@@ -226,6 +229,22 @@ pub fn Improviser.next(edit self, random_number: u64, guide: Label? = none) -> S
   claim identical(@ruts.closed_loop, old @ruts.closed_loop)
     or @ruts.closed_loop.is_empty()
     or @ruts.closed_loop.is_closed(@keys(), @bans, @place(), @preferences.min_context)
+
+  claim if result is not none and @preferences.patience is some(steps) {
+    if @heard().size % steps == 0 {
+      @has_just_looked_for_loop()
+    } else {
+      identical(@ruts.closed_loop, old @ruts.closed_loop)
+    }
+  }
+
+  claim if result is not none {
+    every trap: List<Size> {
+      if @is_trap(trap) and @has_stayed_in(trap, 2) and (old self).notices_trap(trap.size) {
+        @has_noticed_trap()
+      }
+    }
+  }
 
   claim if result is some(step) and step.move == :break {
     (old self).is_worth_a_break(step.position, guide) or any trap: List<Size> {
@@ -576,6 +595,13 @@ pub spec fn Improviser.has_label(self, position: Int, guide: Label?) -> Bool {
 // Says whether the walk is in a rut, and playing this position would leave it.
 pub spec fn Improviser.leaves_rut(self, position: Int) -> Bool {
   @preferences.patience is some(steps) and @repeats_in_a_row() >= steps and not @is_repeat(position)
+}
+
+pub spec fn Improviser.has_just_looked_for_loop(self) -> Bool {
+  found = @ruts.closed_loop
+  found.is_empty()
+    or (found.is_closed(@keys(), @bans, @place(), @preferences.min_context)
+      and found.leaves_something_out(@items.size, @bans))
 }
 
 pub spec fn Improviser.is_trap(self, positions: [Size]) -> Bool {

@@ -6,7 +6,7 @@ import ./oracle { Oracle, have_same_context }
 
 // `positions` are the ones that the walk goes round. The `lead_in` items before each of them are
 // its context, so they have the loop's keys too, and count as part of it.
-pub type Loop { positions: List<Size>, lead_in: Size }
+pub type Loop { pub readonly positions: List<Size>, lead_in: Size }
   claim @positions.is_sorted()
 
 pub fn Loop.empty() -> Loop {

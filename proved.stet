@@ -1,5 +1,8 @@
 // Laws about several steps, as a listener would check them. This file is only here for its proofs.
-import ./improvise { Improviser }
+import ./improvise {
+  Improviser, Positive, long_stay_ends, look_comes_in_time, loop_leaves_room, next_look,
+  traps_are_apart,
+}
 
 pub type Event = learn(Text, Int) | ban(Size, Size) | unban(Size, Size) | restart | play(u64, Text?)
 
@@ -44,6 +47,50 @@ pub fn guide_causes_break(
 
   var guided = copy player, unguided = copy player
   guided.next(numbers.0, guide)?.move == :break and unguided.next(numbers.1)?.move != :break
+}
+
+pub data Turn { restarts: Bool, number: u64 }
+
+// Plays with no guide, and returns how many steps in a row are in the trap. The player may have any
+// past, and may restart before any step.
+pub fn time_stay(
+  edit player: Improviser<Text, Int>,
+  trap: List<Size>,
+  patience: Positive,
+  turns: [Turn],
+) -> Int {
+  proved require player.preferences.patience == patience and player.is_trap(trap)
+  claim result <= 3 * (trap.size + patience)
+
+  spec start = player.heard().size
+  spec look = next_look(start, max(trap.size, patience + 1))
+  spec due = 2 * (trap.size + patience)
+  proof look_comes_in_time(start, max(trap.size, patience + 1))
+  for steps, turn in turns {
+    invariant player.preferences.patience == patience and player.is_trap(trap)
+    invariant player.heard().size == start + steps and player.has_stayed_in(trap, steps)
+    invariant start + steps <= look or player.has_noticed_trap()
+    invariant steps <= player.heard().size % patience or player.has_room_outside(trap)
+
+    // After a restart, a rut's break may land in the trap, but then the rut is over.
+    invariant steps <= due or (steps == due + 1 and player.repeats_in_a_row() == 0)
+
+    if turn.restarts { player.restart() }
+    prove if steps >= due { player.is_time_to_leave(trap) or player.is_led_out_of(trap) } by {
+      long_stay_ends(player, trap, patience)
+    }
+
+    spec before = player
+    step = player.next(turn.number) else return steps
+    if not trap.has(step.position) { return steps }
+    prove if steps >= due { before.leaves_rut(step.position) } by {
+      traps_are_apart(before, trap, patience)
+    }
+
+    proof loop_leaves_room(player, trap, patience)
+  }
+
+  turns.size
 }
 
 spec fn is_run(positions: [Size], start: Int, end: Int) -> Bool {

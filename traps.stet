@@ -5,7 +5,7 @@ part proofs/traps
 
 import bitset { BitSet }
 import ./bans { Bans }
-import ./loops { leads_to }
+import ./loops { Loop, leads_to }
 import ./oracle { Oracle, have_same_context }
 import ./position_set { PositionSet }
 

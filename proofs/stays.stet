@@ -35,3 +35,119 @@ proof fn there_is_one_trap<Item: Copy + Owned, K: Key + Copy + Owned, Label: Equ
     trap_has_one_size(paths, trap.patience, player.run.end - 1, trap.positions.list)
   }
 }
+
+// How long a stay can last. Within twice the larger of its size and the patience, a look finds the
+// trap. Within the patience, a look for a closed loop leaves something outside that isn't a repeat.
+
+spec fn power_of_two_from(least: Int) -> Int {
+  require 1 <= least <= 1 << 56
+  claim least <= result <= max(2 * (least - 1), 1) and result.is_power_of_two()
+  decreases least
+
+  if least == 1 { 1 } else { 2 * power_of_two_from((least + 1) / 2) }
+}
+
+proof fn multiple_has_low_bits_clear(number: Size, power: Int) {
+  require number > 0, power.is_power_of_two(), number & (power - 1) == 0
+  claim lowest_bit(number) >= power
+}
+
+// The first step after this one that looks for a trap of this size.
+pub spec fn next_look(step: Int, size: Int) -> Int {
+  if not (1 <= size <= 1 << 56) { return step + size }
+  period = power_of_two_from(size)
+  (step / period + 1) * period
+}
+
+pub spec fn looks_for(step: Int, size: Int) -> Bool {
+  if Size.of(step) is some(count) { lowest_bit(count) >= size } else { true }
+}
+
+pub proof fn look_comes_in_time(step: Int, size: Int) {
+  require step >= 0, size >= 2
+  claim step < next_look(step, size) <= step + 2 * (size - 1)
+  claim looks_for(next_look(step, size), size)
+
+  if size <= 1 << 56 and Size.of(next_look(step, size)) is some(look) {
+    prove look % power_of_two_from(size) == 0
+    multiple_has_low_bits_clear(look, power_of_two_from(size))
+  }
+}
+
+pub spec fn Improviser.has_room_outside(self, trap: [Size]) -> Bool {
+  any position in 0..@items.size {
+    not @is_banned(position) and not trap.has(position) and not @ruts.closed_loop.covers(position)
+  }
+}
+
+pub proof fn loop_leaves_room<Item: Copy + Owned, K: Key + Copy + Owned, Label: Equal + Copy + Owned>(
+  player: Improviser<Item, K, Label>,
+  trap: [Size],
+  patience: Int,
+) {
+  require player.preferences.patience is some(steps) and steps == patience
+  require player.is_trap(trap), player.has_stayed_in(trap, 1), player.place() == player.run_end()
+  claim if player.has_just_looked_for_loop() { player.has_room_outside(trap) }
+
+  spec paths = paths_in(player.keys(), player.bans, player.preferences.min_context)
+  spec found = player.ruts.closed_loop
+  trap_is_closed(paths, patience, trap, player.run.end - 1)
+  if player.has_just_looked_for_loop() and not found.is_empty() {
+    loop_covers_all_it_reaches(paths, found, player.run.end - 1)
+  }
+}
+
+// After a restart, the jumps either all lead back into the trap or all lead elsewhere.
+pub proof fn long_stay_ends<Item: Copy + Owned, K: Key + Copy + Owned, Label: Equal + Copy + Owned>(
+  player: Improviser<Item, K, Label>,
+  trap: [Size],
+  patience: Int,
+) {
+  require player.preferences.patience is some(steps) and steps == patience
+  require player.is_trap(trap), player.has_stayed_in(trap, trap.size + 2 * patience)
+  require player.notices_trap(trap.size), player.has_room_outside(trap)
+  claim player.is_time_to_leave(trap) or player.is_led_out_of(trap)
+
+  spec paths = paths_in(player.keys(), player.bans, player.preferences.min_context)
+  trap_is_closed(paths, patience, trap, player.run.end - 1)
+  prove every other in 0..player.items.size {
+    if not player.is_banned(other)
+        and not trap.has(other)
+        and not player.ruts.closed_loop.covers(other) {
+      player.may_play(other) and not player.is_repeat(other)
+    }
+  }
+
+  prove every inside in trap {
+    every other in 0..player.items.size {
+      if player.is_seamless(inside) and player.is_seamless(other) and player.may_play(other) {
+        trap.has(other)
+      }
+    }
+  } by {
+    trap_has_all_matches(paths, patience, trap, inside)
+  }
+}
+
+pub spec fn Improviser.is_led_out_of(self, trap: [Size]) -> Bool {
+  (any other in 0..@items.size { @may_play(other) and @is_seamless(other) })
+    and every position in trap { not @is_seamless(position) }
+}
+
+pub proof fn traps_are_apart<Item: Copy + Owned, K: Key + Copy + Owned, Label: Equal + Copy + Owned>(
+  player: Improviser<Item, K, Label>,
+  trap: [Size],
+  patience: Int,
+) {
+  require player.preferences.patience is some(steps) and steps == patience
+  require player.is_trap(trap), player.has_stayed_in(trap, 1)
+  claim every other: List<Size> {
+    if player.is_time_to_leave(other) {
+      every position in trap { other.has(position) }
+    }
+  }
+
+  spec paths = paths_in(player.keys(), player.bans, player.preferences.min_context)
+  trap_is_closed(paths, patience, trap, player.run.end - 1)
+  trap_has_one_size(paths, patience, player.run.end - 1, trap)
+}

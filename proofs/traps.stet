@@ -104,7 +104,7 @@ proof fn reached_is_allowed<K: Exact + Equal>(paths: Paths<K>, from: Size) {
   holds_where_reached(paths, from, to => to < paths.keys.size and not paths.bans.has(to))
 }
 
-pub proof fn closed_set_holds<K: Exact + Equal>(paths: Paths<K>, from: Size, positions: [Size]) {
+proof fn closed_set_holds<K: Exact + Equal>(paths: Paths<K>, from: Size, positions: [Size]) {
   require every via: Size {
     every to: Size {
       if (via == from or positions.has(via)) and paths.is_step(via, to) { positions.has(to) }
@@ -116,6 +116,19 @@ pub proof fn closed_set_holds<K: Exact + Equal>(paths: Paths<K>, from: Size, pos
   }
 
   holds_where_reached(paths, from, to => positions.has(to))
+}
+
+pub proof fn loop_covers_all_it_reaches<K: Exact + Equal>(
+  paths: Paths<K>,
+  found: Loop,
+  from: Size,
+) {
+  require found.is_closed(paths.keys, paths.bans, from + 1, paths.min_context)
+  claim every to: Size {
+    if paths.reaches(from, to) { found.covers(to) }
+  }
+
+  closed_set_holds(paths, from, found.positions)
 }
 
 // Sizes.
@@ -344,4 +357,37 @@ pub proof fn trap_is_closed<K: Exact + Equal>(
 
   reached_is_allowed(paths, from)
   steps_extend_paths(paths, from)
+}
+
+// Whatever led to `position` also leads to the places that match it.
+pub proof fn trap_has_all_matches<K: Exact + Equal>(
+  paths: Paths<K>,
+  patience: Int,
+  trap: [Size],
+  position: Size,
+) {
+  require paths.is_trap(trap, patience), trap.has(position), patience >= 0
+  claim has_matches_of(paths, trap, position)
+
+  prove every from in trap {
+    every to: Size {
+      if paths.is_step(from, to) { trap.has(to) and has_matches_of(paths, trap, to) }
+    }
+  } by {
+    trap_is_closed(paths, patience, trap, from)
+    prove every other: Size {
+      if leads_to(paths.keys, paths.bans, paths.min_context, to, other) {
+        paths.is_step(from, other)
+      }
+    }
+  }
+
+  trap_is_closed(paths, patience, trap, position)
+  holds_where_reached(paths, position, to => trap.has(to) and has_matches_of(paths, trap, to))
+}
+
+pub spec fn has_matches_of<K: Exact + Equal>(paths: Paths<K>, trap: [Size], place: Size) -> Bool {
+  every other: Size {
+    if leads_to(paths.keys, paths.bans, paths.min_context, place, other) { trap.has(other) }
+  }
 }
