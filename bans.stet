@@ -38,7 +38,6 @@ pub fn Bans.count_allowed(self, end: Size) -> Size {
     decreases end - position
 
     edge = @next_edge(position, end)
-    proof range_list_join(0, position, edge)
     prove range_list(position, edge).count(other => @allows(other))
       == if @has(position) { 0 } else { edge - position }
     if not @has(position) { count += edge - position }

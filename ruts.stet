@@ -61,7 +61,6 @@ pub fn RutDetector.within_since(self, positions: PositionSet) -> Size {
 
   var since: Size = 0
   for position, step in @last_played_at {
-    invariant since <= @heard.size and (since == 0 or not positions.has(@heard[since - 1]))
     invariant every other, last in @last_played_at {
       _rest.has(other) or positions.has(other) or last < since
     }

@@ -63,7 +63,6 @@ fn reached_from<K: Key + Copy + Owned>(
   size = oracle.keys.size
   var reached = PositionSet.new(), tried = BitSet.new(), waiting: List<Size> = [start + 1]
   while waiting.pop() is some(place) {
-    invariant reached.list.size <= max(limit, 0)
     invariant every position in reached.list { paths.reaches(start, position) }
     invariant every other in waiting {
       0 < other <= size and (other == start + 1 or reached.list.has(other - 1))

@@ -31,7 +31,6 @@ proof fn there_is_one_trap<Item: Copy + Owned, K: Key + Copy + Owned, Label: Equ
 
   if player.trap is some(trap) {
     spec paths = paths_in(player.keys(), player.bans, trap.min_context)
-    trap_is_closed(paths, trap.patience, trap.positions.list, player.run.end - 1)
     trap_has_one_size(paths, trap.patience, player.run.end - 1, trap.positions.list)
   }
 }
@@ -69,7 +68,6 @@ pub proof fn look_comes_in_time(step: Int, size: Int) {
   claim looks_for(next_look(step, size), size)
 
   if size <= 1 << 56 and Size.of(next_look(step, size)) is some(look) {
-    prove look % power_of_two_from(size) == 0
     multiple_has_low_bits_clear(look, power_of_two_from(size))
   }
 }
@@ -148,6 +146,5 @@ pub proof fn traps_are_apart<Item: Copy + Owned, K: Key + Copy + Owned, Label: E
   }
 
   spec paths = paths_in(player.keys(), player.bans, player.preferences.min_context)
-  trap_is_closed(paths, patience, trap, player.run.end - 1)
   trap_has_one_size(paths, patience, player.run.end - 1, trap)
 }

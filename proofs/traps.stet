@@ -92,7 +92,6 @@ proof fn step_to_leading<K: Exact + Equal>(paths: Paths<K>, from: Size, via: Siz
   require paths.is_step(from, via), paths.reaches(via, to)
   claim paths.reaches(from, to)
 
-  step_from_reached(paths, from, from, via)
   paths_join(paths, from, via)
 }
 
@@ -100,8 +99,6 @@ proof fn reached_is_allowed<K: Exact + Equal>(paths: Paths<K>, from: Size) {
   claim every to: Size {
     if paths.reaches(from, to) { to < paths.keys.size and not paths.bans.has(to) }
   }
-
-  holds_where_reached(paths, from, to => to < paths.keys.size and not paths.bans.has(to))
 }
 
 proof fn closed_set_holds<K: Exact + Equal>(paths: Paths<K>, from: Size, positions: [Size]) {
@@ -273,7 +270,6 @@ proof fn backward_search_ends<K: Exact + Equal>(
       }
     } by {
       step_from_reached(paths, goal, via, to)
-      prove to == via + 1 or have_same_context(paths.keys, to, via + 1, paths.min_context)
     }
 
     holds_where_reached(paths, position, to => positions.has(to) and not leading.has(to))
@@ -315,8 +311,6 @@ proof fn trap_is_what_it_reaches<K: Exact + Equal>(paths: Paths<K>, patience: In
   } by {
     count_outside(paths, trap)
   }
-
-  reached_is_allowed(paths, start)
 }
 
 pub proof fn trap_has_one_size<K: Exact + Equal>(
@@ -332,7 +326,6 @@ pub proof fn trap_has_one_size<K: Exact + Equal>(
         and every position: Size { trap.has(position) == positions.has(position) }
     }
   } by {
-    prove paths.reaches_just(start, trap)
     pigeonhole(trap, position => position, positions)
     pigeonhole(positions, position => position, trap)
   }
@@ -355,7 +348,6 @@ pub proof fn trap_is_closed<K: Exact + Equal>(
     paths.bans.allows(outside) and not trap.any(position => position == outside)
   }
 
-  reached_is_allowed(paths, from)
   steps_extend_paths(paths, from)
 }
 
@@ -375,14 +367,8 @@ pub proof fn trap_has_all_matches<K: Exact + Equal>(
     }
   } by {
     trap_is_closed(paths, patience, trap, from)
-    prove every other: Size {
-      if leads_to(paths.keys, paths.bans, paths.min_context, to, other) {
-        paths.is_step(from, other)
-      }
-    }
   }
 
-  trap_is_closed(paths, patience, trap, position)
   holds_where_reached(paths, position, to => trap.has(to) and has_matches_of(paths, trap, to))
 }
 
