@@ -5,7 +5,7 @@
 
 ## Rules that must always hold
 1. An ordinary jump is seamless: the keys before the place that it leaves and before the place where it lands are the same, for the length that I asked for.
-2. Any other jump is marked as a break, and while there's a seamless way to go on, I only get a break that my preferences call for: to have a label that I insist on, to leave a rut that no seamless step leaves, or to leave a real trap where I've already heard its size in steps.
+2. Any other jump, such as one out of a trap, is marked as a break, and while there's a seamless way to go on, I only get a break that my preferences call for: to have a label that I insist on, to leave a rut that no seamless step leaves, or to leave a real trap where I've already heard its size in steps.
 3. I never hear more of the source in a row than my limit.
 4. Nothing in a range that I banned is played.
 5. Each item is the one that I fed in at the position that comes with it.

@@ -64,14 +64,15 @@ A *trap* is a part of the source that copies and jumps lead all round and never 
 
 The index is a factor oracle, built one item at a time in linear space. It keeps a few more transitions than the textbook's, which overlooks some repeats.
 
-A step costs at worst a few passes over the source, and a single `learn` at worst one, as when it ends a very long held note. In bench/main.stet, with 10,000 items, steps took under 0.1 ms on average. With a million, learning them all took under a second and about 230 MB, and the slowest step took about 75 ms.
+A step costs at worst a few passes over the source, and a single `learn` at worst one, as when it ends a very long held note. In bench/main.stet, with 10,000 items, steps took under 0.1 ms on average. With a million, learning them all took under a second and about 230 MB, and the slowest step took about 75 ms. The walk looks for a larger trap less often, so looking adds little to ordinary play, and finding one of a million positions took about 25 ms. A break out of one costs a pass, like any other.
 
 Adding very many separate bans out of order is slow, since each one moves all those after it: 100,000 in reverse take seconds. Add them in order of position if you can.
 
 ## What's proved
 
 - A step is marked as a jump exactly when it leaves the source's order and the preceding keys match, and any other such step is marked as a break. This doesn't rest on the oracle, since the keys are compared on every jump.
-- There's no needless break. A break always does something that each possible copy or jump wouldn't: it leaves a rut, or it has the guiding label under `:insist`. Under `:prefer`, a guided step only breaks if the same step with no guide would too.
+- There's no needless break. A break always does something that each possible copy or jump wouldn't: it leaves a rut, or it has the guiding label under `:insist`, or it leaves a trap. That has to be a trap at that moment, where the walk has just played more than its size in steps. Under `:prefer`, a guided step only breaks if the same step with no guide would too.
+- With patience and no guide, the walk plays at most 3 × (size + `patience`) steps in a row in any trap, while the source, bans and preferences stay the same. That holds whatever was played before, and across restarts.
 - The oracle finds every matching place, each once, and no other, in a source of any size.
 - If the guiding label may be played, the step has it, unless it's only preferred and a copy or jump avoids the break that it would take.
 - With no guide, a rut is left at the next step, if anything may be played that isn't a repeat. With one, a way out is only passed over because of the label, as NOTES.md describes. Repeats are counted by the positions that were really played, and by the closed loop that was last found.
@@ -82,7 +83,7 @@ Adding very many separate bans out of order is slow, since each one moves all th
 - `next` returns none only if every position is banned or would make the run too long.
 - `learn` and `next` always end, and no index is out of range.
 
-The claims are in improvise.stet, oracle.stet, ruts.stet, loops.stet, bans.stet and proved.stet, and the reasoning about the oracle is in proofs/.
+The claims are in improvise.stet, oracle.stet, ruts.stet, loops.stet, traps.stet, bans.stet and proved.stet, and the reasoning about the oracle and traps is in proofs/.
 
 ### Where the proofs stop
 
@@ -94,9 +95,10 @@ The claims are in improvise.stet, oracle.stet, ruts.stet, loops.stet, bans.stet 
 
 - That continuity and recency set the odds as described, and that the same numbers give the same steps.
 - That closed loops are found, and so left in time.
+- Which guiding labels hold the walk in a trap, and that the others let it out.
 - That the oracle takes linear space, on sources of up to 50,000 items.
 
-tests/sessions.tests also judges every step of random sessions by brute force, ruts included, and test/million.stet plays from a million items. The times above are only measured, by the benchmark.
+tests/sessions.tests also judges every step of random sessions by brute force, ruts and traps included, and the two scripts in test/ play from a million items. The times above are only measured, by the benchmark.
 
 ### Checked at run time
 

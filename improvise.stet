@@ -230,6 +230,7 @@ pub fn Improviser.next(edit self, random_number: u64, guide: Label? = none) -> S
     or @ruts.closed_loop.is_empty()
     or @ruts.closed_loop.is_closed(@keys(), @bans, @place(), @preferences.min_context)
 
+  // These two say when loops and traps are noticed, so that proved.stet can bound a stay in a trap.
   claim if result is not none and @preferences.patience is some(steps) {
     if @heard().size % steps == 0 {
       @has_just_looked_for_loop()
