@@ -1,27 +1,29 @@
 # Notes
 
 ## Open questions
-- **Should a guide hold the walk in a trap if its label is outside the trap too?** In the ticket's case 6, "chorus" holds it, though positions 200 and 201 have that label and lie outside. A rut, though, is left for a labeled way out. To keep both, the items that lead into a trap count as part of it here, as they do for a closed loop, and a label that's anywhere else doesn't hold the walk. The other reading is that any seamless step with the label holds it.
+- **Must a plan leave a trap that the walk isn't tired of yet?** A single step may be bound to leave one early, for a label that's insisted on or by the jump after a restart. I took "would have to leave" to be about patience, so a plan's first step is only held to it once the walk's time in the trap is up, and the guide doesn't hold it there. The other reading would bind the first step in those cases too, which could cost a break or a miss.
 
 ## Rules that must always hold
 1. An ordinary jump is seamless: the keys before the place that it leaves and before the place where it lands are the same, for the length that I asked for.
-2. Any other jump, such as one out of a trap, is marked as a break, and while there's a seamless way to go on, I only get a break that my preferences call for: to have a label that I insist on, to leave a rut that no seamless step leaves, or to leave a real trap where I've already heard its size in steps.
+2. Any other jump, such as one out of a trap, is marked as a break, and while there's a seamless way to go on, a single step only makes a break that my preferences call for: to have a label that I insist on, to leave a rut that no seamless step leaves, or to leave a real trap where I've already heard its size in steps. A plan only makes the breaks of a best route.
 3. I never hear more of the source in a row than my limit.
 4. Nothing in a range that I banned is played.
 5. Each item is the one that I fed in at the position that comes with it.
 6. It keeps playing for as long as there's anything that these rules allow.
-7. With patience and no guide, no trap holds the walk for more than 3 × (its size + `patience`) steps in a row, while the source, the bans and the preferences stay the same.
+7. With patience and no guide, no trap holds the walk for more than 3 × (its size + `patience`) single steps in a row, while the source, the bans and the preferences stay the same. A plan that's under way may overstay that.
+8. A plan is a best route: none that counts does better, and I only get none when there's no route at all.
+9. Rules 1 to 5 hold for planned steps as for single ones, even across plans and single steps.
 
 ## Other rules
 - Recency favors what was learned lately, whatever was played lately.
-- A rut is worth a break, and doesn't wait for a seamless way out. If no copy or jump leaves it at the step when patience runs out, the walk breaks, even if one would a step later.
+- A rut is worth a break to a single step, which doesn't wait for a seamless way out. If no copy or jump leaves it at the step when patience runs out, the walk breaks, even if one would a step later.
 - A guiding label is a wish unless it's insisted on. Either way, the music goes on when no item has the label.
 - A guiding label may hold the walk in a rut for as long as it's asked for. There's no break out of a rut while the label is only on repeats. And under `:prefer`, if the only seamless ways out lack the label while a seamless step inside the rut has it, the walk stays, even if a break could reach the label elsewhere. `:insist` makes that break.
 - The item that a jump lands on counts toward the run. With a limit of 1, no two neighbors in the source are played in order.
 - Banned items still count as context, so a jump can land just after a banned range.
 - A jump's context is that of the two places in the source. Just after a break, not all of it has been heard.
 - A place with fewer than `min_context` items before it matches nothing. With a `min_context` of 0, everything matches.
-- A break may land on any position that may be played, including the one that was just played. It lands on the guiding label if any such position has it.
+- A break may land on any position that may be played, including the one that was just played. A single step's break lands on the guiding label if any such position has it.
 - Bans and the run limit outrank the guiding label, which outranks patience and continuity. Recency only weighs the choices that are left, and never causes a break.
 - If no copy or jump leads to a preferred label, a rut is still left by any seamless way out.
 - A repeat is judged by the `patience` in force when it's played, so a step with none starts the count again. A restart doesn't.
@@ -30,8 +32,11 @@
 - The break out of a trap comes after its size plus twice the `patience` in steps there, or later if the walk hasn't noticed the trap by then.
 - The steps in a trap are counted by the positions that were played, even before those became a trap. A restart, or a break that lands inside, doesn't start the count again.
 - A break out of a trap may land in another one, or on the items that lead straight back in. In a rut, it has to leave that too.
-- A guiding label holds the walk in a trap if it's in there, and on nothing else that's unbanned but the `min_context` items that lead in. Those steps count, so the walk may leave as soon as the guide changes.
+- A guiding label holds the walk in a trap if it's in there, and on nothing else that's unbanned but the `min_context` items that lead in. A label that's anywhere else doesn't hold it. The held steps count, so the walk may leave as soon as the guide changes.
 - There's no break out of a trap if a jump leaves it, as one may after a restart.
 - Lowering `max_run` to the length of the current run, or below it, ends that run at the next step.
 - A restart only moves the walk to the end of the source. If the new phrase begins with the item after the last one played, that's still the same run.
 - Nothing that was learned is ever forgotten.
+- If a plan has to leave both a rut and a trap, and no route's first step leaves both, it leaves the rut if it can, and otherwise the trap.
+- A plan's first step out of a rut or a trap may lead straight back in, if that's the best route.
+- A plan's ending outranks its guides and patience, and is worth any break that it takes.
