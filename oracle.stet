@@ -162,6 +162,18 @@ pub fn Oracle.places_like(self, place: Size, length: Size) -> List<Size> {
   found
 }
 
+// Returns a number for each place, which it shares with just the places that `places_like` finds.
+pub fn Oracle.context_groups(self, length: Size) -> List<Size> {
+  var groups = List.filled_by(@keys.size + 1, place => Size(place))
+  for place in 0..groups.size {
+    // A group takes the number of its first place, so each is only searched for once.
+    if groups[place] < place { continue }
+    for other in @places_like(place, length) { groups[other] = place }
+  }
+
+  groups
+}
+
 pub spec fn have_same_context<K: Exact + Equal>(keys: [K], a: Int, b: Int, length: Int) -> Bool {
   length <= a <= keys.size
     and length <= b <= keys.size

@@ -16,10 +16,12 @@ fn common_context(keys: [u8], a: Int, b: Int) -> Int {
 fn expect_exact_and_compact(keys: [u8]) {
   oracle = oracle_of(keys)
   places = List.filled_by(keys.size + 1, place => Size(place))
-  for place in places {
-    for length in [0, 1, 2, 3, 4, 7] {
+  for length in [0, 1, 2, 3, 4, 7] {
+    groups = oracle.context_groups(length)
+    for place in places {
       alike = places.filter(other => other == place or common_context(keys, place, other) >= length)
       expect oracle.places_like(place, length).sorted() == alike
+      expect places.filter(other => groups[other] == groups[place]) == alike
     }
   }
 
