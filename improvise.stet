@@ -17,6 +17,7 @@ import ./bans { Bans }
 import ./loops { find_loop }
 import ./oracle { Oracle, have_same_context }
 import ./position_set { PositionSet }
+import ./routes { Run }
 import ./ruts { RutDetector }
 import ./traps {
   find_trap, loop_covers_all_it_reaches, paths_in, trap_has_all_matches, trap_has_one_size,
@@ -63,9 +64,6 @@ pub data Step<Item: Copy + Owned, Label: Copy + Owned = Text> {
   from: Size,
   move: Move,
 }
-
-// The source positions that were last played in a row, up to but not including `end`.
-data Run { end: Size, length: Size }
 
 // A trap that the walk has been in from the step `since`, and the preferences that make it one.
 data Trap<Label: Copy + Owned> {
