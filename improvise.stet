@@ -277,6 +277,12 @@ pub fn Improviser.next(edit self, random_number: u64, guide: Label? = none) -> S
 
   var rng = random.new(random_number)
   position = try @choose(guide, is_held, edit rng)
+  @step_to(position)
+}
+
+fn Improviser.step_to(edit self, position: Size) -> Step<Item, Label> {
+  require position < @items.size
+
   from = @place()
   move = @move_to(position)
 
