@@ -10,15 +10,16 @@ pub module
 // A panic would stop the host's performance, so every index is proved.
 must only panic explicitly
 
-part proofs/stays
+part plans, proofs/stays
 
 import random
 import ./bans { Bans }
 import ./loops { find_loop }
 import ./oracle { Oracle, have_same_context }
 import ./position_set { PositionSet }
-import ./routes { Run }
+import ./routes { Chart, RouteCosts, Run }
 import ./ruts { RutDetector }
+import ./sliding_min { Cost, impossible }
 import ./traps {
   find_trap, loop_covers_all_it_reaches, paths_in, trap_has_all_matches, trap_has_one_size,
   trap_is_closed,
