@@ -152,6 +152,42 @@ test "a run that's under way counts after a restart too" {
   expect routes(player, [none], 'b') == [[4]]
 }
 
+// The walk has just run out of patience, in an ending that only a break leaves.
+fn in_a_rut() -> Player {
+  var player = player_of("abcxyxy", f_position: 5)
+  player.preferences.patience = 4
+  expect not plan(edit player, 1, List<Chord?>.filled(20, none)).1.has(:break)
+  player
+}
+
+test "a plan starts by leaving a rut, though it costs a break" {
+  expect routes(in_a_rut(), [none]) == [[0], [1], [2]]
+}
+
+test "a plan stays in a rut if its first guide holds it, or its ending leaves no way out" {
+  expect routes(in_a_rut(), [:f, none]).all(route => route[0] >= 4)
+  expect routes(in_a_rut(), [none], 'y') == [[4], [6]]
+}
+
+test "in a rut, a plan that's under way takes a way out that costs nothing" (number: u64) {
+  // Each jump would rather land on 38 or 39, and go on doing so.
+  var player = player_of("a".repeat(40), f_position: 0)
+  player.preferences = Preferences {
+    min_context: 1,
+    continuity: 0.0,
+    recency_half_life: 1,
+    patience: 3,
+  }
+
+  (positions, moves) = plan(edit player, number, List<Chord?>.filled(60, none))
+  expect not moves.has(:break)
+  var repeats = 0
+  for at, position in positions {
+    repeats = if positions[..at].last_items(3).has(position) { repeats + 1 } else { 0 }
+    expect repeats <= 3
+  }
+}
+
 test "a held note with every chord has a perfect route for any changes" {
   var player = Player.new(Preferences { max_run: 1_000_000 }), rng = random.new(1)
   for position in 0..10_000 { player.learn('a', 'a', Chord.all[position % 3]) }

@@ -197,6 +197,75 @@ test "recency weighs where a break out of a trap lands" {
   for age, expected in [1000, 500, 250] { expect (counts[201 - age] - expected).abs() <= 70 }
 }
 
+fn play_plans(edit player: Player, count: Size, seed: Int, guide: Text? = none) -> List<Step<Int>> {
+  var rng = random.new(u64(seed)), steps = List<Step<Int>>()
+  for _ in 0..count {
+    steps += player.plan(rng.next(), List.filled(16, guide)) else panic("there was no route")
+  }
+
+  steps
+}
+
+test "plan after plan leaves a trap" {
+  var player = song(chorus())
+  steps = play_plans(edit player, 1250, each(0..2))
+  expect has_no_break(steps[..118])
+  expect longest_stay(steps, 202, 319) <= 466
+}
+
+test "with no limit to its patience, plan after plan stays in a trap" {
+  var player = song(chorus())
+  player.preferences.patience = none
+  expect has_no_break(play_plans(edit player, 1250, 1))
+}
+
+test "a guide to the trap's own label holds plans there too" {
+  var player = song(chorus())
+  player.preferences.guidance = each(Guidance.all)
+  expect has_no_break(play_plans(edit player, 50, 1, guide: "chorus"))
+  expect breaks_to_below(play_plans(edit player, 1, 1)[..1], 202)
+}
+
+fn tired_of_chorus() -> Player {
+  var player = song(chorus())
+  expect player.plan(1, List<Text?>.filled(500, none)) is some(steps) and has_no_break(steps)
+  player
+}
+
+test "one plan may overstay in a trap, and its steps count toward leaving" {
+  var player = tired_of_chorus()
+  expect breaks_to_below(play(edit player, 1, 1), 202)
+}
+
+test "a plan stays in a trap if its ending leaves it no way out" {
+  var player = tired_of_chorus()
+  expect player.plan(1, [none], ending: 20) is some([step]) and step.position >= 202
+  expect player.plan(1, [none, none], ending: 20) is some([first, _]) and first.position < 202
+}
+
+// Under `:prefer`, a single step jumps to the verse. Under `:insist` it breaks to a "solo", which
+// may be in the verse or in the trap.
+test "after a restart, a plan only has to leave a trap if every single step would" {
+  var player = song([], verse_size: 3)
+  teach(edit player, [1000], "solo")
+  teach(edit player, List.filled_by(196, at => -100 - at), "verse")
+  teach(edit player, chorus()[..100], "chorus")
+  teach(edit player, chorus()[100..], "solo")
+  _ = play(edit player, 182, 1)
+  player.ban(320, 322)
+  teach(edit player, [-1, -2], "coda")
+  expect player.plan(1, List<Text?>.filled(100, none)) is some(stay) and has_no_break(stay)
+  player.restart()
+
+  // Each plan would do best to break to 300, in the trap, and copy its ending from 301.
+  player.preferences.guidance = each(Guidance.all)
+  for number in 0..100 {
+    var tried = copy player
+    steps = tried.plan(u64(number), ["solo", "solo"], ending: 21) else []
+    expect steps[0].position == if player.preferences.guidance == :prefer { 2 } else { 300 }
+  }
+}
+
 // A motif, several times over with a few slips. Its keys may or may not be in other sections too.
 fn random_section(edit rng: random.Rng) -> List<Int> {
   lowest = 10 * rng.below(5)
