@@ -2,6 +2,7 @@
 // The judge searches a plain list, and shares no code with the package.
 import improvise { Improviser, Move, Positive, Preferences, Step }
 import random
+import ./route_model { Faults, Request, RouteModel }
 import ./trap_model { all_traps }
 
 type Player = Improviser<Text, Int, Int>
@@ -20,6 +21,9 @@ data Judge {
   moves_in_ruts: Set<Move> = Set(),
   // The same, for the breaks that only a trap called for.
   trap_breaks: Int = 0,
+  // And for the plans that had to leave a rut or a trap.
+  planned_rut_exits: Int = 0,
+  planned_trap_exits: Int = 0,
 }
 
 fn Judge.place(self) -> Int {
@@ -79,24 +83,52 @@ fn narrow(choices: [Int], wanted: [Int]) -> List<Int> {
   if kept.is_empty() { copy choices } else { kept }
 }
 
-fn Judge.hear(edit self, played: Step<Text, Int>?, guide: Int?, preferences: Preferences) {
-  allowed = List
+fn Judge.allowed(self, preferences: Preferences) -> List<Int> {
+  List
     .filled_by(@source.size, position => position)
     .filter(
       position => not @banned.has(position) and @run_length_with(position) <= preferences.max_run
     )
+}
+
+fn Judge.seamless(self, preferences: Preferences) -> List<Int> {
+  @allowed(preferences)
+    .filter(position => position == @place() or @matches(position, preferences.min_context))
+}
+
+fn Judge.heard_lately(self, preferences: Preferences) -> Set<Int> {
+  patience = preferences.patience else return Set()
+  Set.of(@heard.last_items(patience)).union(@closed_loop)
+}
+
+// Checks what single and planned steps have in common, and counts the step as played.
+fn Judge.record(edit self, step: Step<Text, Int>, choices: [Int], preferences: Preferences) {
+  expect @allowed(preferences).has(step.position)
+  expect step.item == @source[step.position].item and step.label == @source[step.position].label
+  expect step.from == @place()
+  expect (step.move == :copy) == (step.position == @place())
+  expect (step.move == :break) == not @seamless(preferences).has(step.position)
+  expect choices.has(step.position)
+
+  is_certain = preferences.continuity == 0.0 or preferences.continuity == 1.0
+  if choices.has(@place()) and choices.size > 1 and is_certain {
+    expect (step.move == :copy) == (preferences.continuity == 1.0)
+  }
+
+  @repeats.push(@heard_lately(preferences).has(step.position))
+  @heard.push(step.position)
+  @has_restarted = false
+  if preferences.patience is some(steps) and @heard.size % steps == 0 {
+    @closed_loop = @find_loop(preferences.min_context, steps)
+  }
+}
+
+fn Judge.hear(edit self, played: Step<Text, Int>?, guide: Int?, preferences: Preferences) {
+  allowed = @allowed(preferences)
   expect (played is none) == allowed.is_empty()
   step = played else return
 
-  expect allowed.has(step.position)
-  expect step.item == @source[step.position].item and step.label == @source[step.position].label
-  expect step.from == @place()
-
-  seamless =
-    allowed.filter(position => position == @place() or @matches(position, preferences.min_context))
-  expect (step.move == :copy) == (step.position == @place())
-  expect (step.move == :break) == not seamless.has(step.position)
-
+  seamless = @seamless(preferences)
   guided = allowed.filter(position => guide is not none and @source[position].label == guide)
   can_reach_label = guided.any(position => seamless.has(position))
   must_break_to_label = not guided.is_empty()
@@ -116,8 +148,7 @@ fn Judge.hear(edit self, played: Step<Text, Int>?, guide: Int?, preferences: Pre
     if breaks_out_of_trap and not must_break { @trap_breaks += 1 }
   }
 
-  var heard_lately = Set.of(@heard.last_items(preferences.patience else 0))
-  if preferences.patience is not none { heard_lately.add_all(@closed_loop) }
+  heard_lately = @heard_lately(preferences)
   ways_out = allowed.filter(position => is_in_rut and not heard_lately.has(position))
   must_break_out = not ways_out.is_empty() and not ways_out.any(position => seamless.has(position))
   can_break_to_label = preferences.guidance == :insist
@@ -135,20 +166,97 @@ fn Judge.hear(edit self, played: Step<Text, Int>?, guide: Int?, preferences: Pre
       (if is_in_rut { ways_out } else { allowed }).filter(position => not seamless.has(position))
   }
 
-  expect choices.has(step.position)
-
-  is_certain = preferences.continuity == 0.0 or preferences.continuity == 1.0
-  if choices.has(@place()) and choices.size > 1 and is_certain {
-    expect (step.move == :copy) == (preferences.continuity == 1.0)
-  }
-
   if is_in_rut { @moves_in_ruts.add(step.move) }
-  @repeats.push(heard_lately.has(step.position))
-  @heard.push(step.position)
-  @has_restarted = false
-  if preferences.patience is some(steps) and @heard.size % steps == 0 {
-    @closed_loop = @find_loop(preferences.min_context, steps)
+  @record(step, choices, preferences)
+}
+
+// Keeps the first steps that count, by seeing what single steps would do. Those are judged too.
+fn Judge.first_steps(
+  edit self,
+  player: Player,
+  guide: Int?,
+  possible: [Int],
+  played: Int,
+) -> List<Int> {
+  preferences = player.preferences
+  is_in_rut = @is_in_rut(preferences.patience)
+  heard_lately = @heard_lately(preferences)
+  var choices = copy possible
+  if is_in_rut and not heard_lately.has(try_step(player, 0, guide)) {
+    choices = narrow(choices, choices.filter(position => not heard_lately.has(position)))
+    @planned_rut_exits += 1
   }
+
+  trap = @heard_out_trap(preferences) else return choices
+  due = trap.size + 2 * (preferences.patience else panic("a trap needs a patience"))
+  if @heard.last_items(due).count(position => trap.has(position)) < due { return choices }
+  for number in 0..300 {
+    if trap.has(try_step(player, u64(number), guide)) { return choices }
+  }
+
+  // If single steps have another reason to leave, the trap may not have been noticed yet.
+  is_for_trap = not is_in_rut
+    and (guide is none or preferences.guidance == :prefer)
+    and @seamless(preferences).any(position => trap.has(position))
+  if not is_for_trap and trap.has(played) { return choices }
+  if is_for_trap { @planned_trap_exits += 1 }
+  narrow(choices, choices.filter(position => not trap.has(position)))
+}
+
+fn try_step(player: Player, number: u64, guide: Int?) -> Int {
+  var tried = copy player
+  tried.preferences.recency_half_life = none
+  tried.next(number, guide)?.position else panic("a route's first step may be played")
+}
+
+fn plan(edit player: Player, edit judge: Judge, number: u64, guides: [Int?], ending: Int?) {
+  before = copy player
+  preferences = player.preferences
+  var model = RouteModel {
+    request: Request {
+      keys: judge.source.map(entry => entry.key),
+      labels: judge.source.map(entry => entry.label),
+      banned: judge.banned,
+      preferences,
+      guides,
+      ending,
+    },
+  }
+
+  played = player.plan(number, guides, ending)
+  for at, guide in guides {
+    var faults = Map<Int, Faults>()
+    for position in 0..judge.source.size {
+      length = judge.run_length_with(position)
+      faults[position] = model.faults(at, judge.place(), position, length) else continue
+    }
+
+    expect (played is none) == faults.is_empty()
+    steps = played else return
+    var choices = faults.keys()
+    if at == 0 {
+      choices = judge.first_steps(before, guide, choices, steps[0].position)
+    }
+
+    fewest = choices.map(position => faults[position]).min()
+    choices.retain(position => faults[position] == fewest)
+    if judge.is_in_rut(preferences.patience) {
+      heard_lately = judge.heard_lately(preferences)
+      choices = narrow(choices, choices.filter(position => not heard_lately.has(position)))
+    }
+
+    judge.record(steps[at], narrow(choices, judge.seamless(preferences)), preferences)
+  }
+
+  expect played?.size == guides.size
+}
+
+// A plan is often short, since only then can its ending keep it in a rut or a trap.
+fn plan_at_random(edit player: Player, edit judge: Judge, edit rng: random.Rng) {
+  guides =
+    List.filled_by(rng.below(if rng.chance(0.5) { 3 } else { 10 }), _ => random_label(edit rng))
+  ending: Int? = if rng.chance(0.4) { rng.below(8) } else { none }
+  plan(edit player, edit judge, rng.next(), guides, ending)
 }
 
 fn learn(edit player: Player, edit judge: Judge, key: Int, label: Int?) {
@@ -183,7 +291,7 @@ fn random_label(edit rng: random.Rng) -> Int? {
   if rng.chance(0.5) { rng.below(3) } else { none }
 }
 
-test "every step keeps the rules while the source, bans and preferences change" (seed: u64) {
+fn run_busy_session(seed: u64, has_plans: Bool = false) {
   var rng = random.new(seed), judge = Judge {}
   var player = Player.new(random_preferences(edit rng))
   key_count = rng.between(1, 5)
@@ -211,14 +319,25 @@ test "every step keeps the rules while the source, bans and preferences change" 
       6..=13 if judge.source.size < max_size => {
         learn(edit player, edit judge, rng.below(key_count), random_label(edit rng))
       }
+      14..=23 if has_plans and judge.source.size <= 25 => {
+        plan_at_random(edit player, edit judge, edit rng)
+      }
       else => play(edit player, edit judge, rng.next(), random_label(edit rng))
     }
   }
 }
 
+test "every step keeps the rules while the source, bans and preferences change" (seed: u64) {
+  run_busy_session(seed)
+}
+
+test "every plan is a best route, among single steps and changes" (seed: u64) {
+  run_busy_session(seed, has_plans: true)
+}
+
 // A busy session seldom stays in one place for long enough to run out of patience. So this one's
 // source ends in a loop, and nothing changes but the guide.
-fn run_quiet_session(seed: u64, patience: Positive) -> Judge {
+fn run_quiet_session(seed: u64, patience: Positive, has_plans: Bool = false) -> Judge {
   var rng = random.new(seed), judge = Judge {}
   var player = Player.new(Preferences { ..random_preferences(edit rng), patience })
   if rng.chance(0.7) { player.preferences.max_run = 16 }
@@ -235,6 +354,7 @@ fn run_quiet_session(seed: u64, patience: Positive) -> Judge {
 
   var guide: Int? = none
   for _ in 0..300 {
+    if has_plans and rng.chance(0.1) { plan_at_random(edit player, edit judge, edit rng) }
     if rng.chance(0.2) { guide = random_label(edit rng) }
     play(edit player, edit judge, rng.next(), guide)
   }
@@ -258,7 +378,7 @@ test "ruts are met, and judged, with the default patience and with little" {
 
 // This source ends in keys of its own, with enough variety to keep the walk out of ruts. The
 // changes are rare, so that a trap has often been noticed by the time that one opens it.
-fn run_trapped_session(seed: u64) -> Judge {
+fn run_trapped_session(seed: u64, has_plans: Bool = false) -> Judge {
   var rng = random.new(seed), judge = Judge {}
   var player = Player.new(Preferences {
     ..random_preferences(edit rng),
@@ -294,6 +414,12 @@ fn run_trapped_session(seed: u64) -> Judge {
         judge.has_restarted = true
       }
       10..=19 => guide = random_label(edit rng)
+      20..=29 if has_plans => plan_at_random(edit player, edit judge, edit rng)
+      // Guides and endings often take the walk out of a trap before it's tired of it.
+      30..=69 if has_plans => {
+        guides = [guide] + List<Int?>.filled(rng.below(12), none)
+        plan(edit player, edit judge, rng.next(), guides, none)
+      }
       else => play(edit player, edit judge, rng.next(), guide)
     }
   }
@@ -307,6 +433,20 @@ test "every step keeps the rules in a long session that falls into traps" (seed:
 
 test "breaks out of traps are met, and judged" {
   expect List.filled_by(20, seed => run_trapped_session(u64(seed)).trap_breaks).sum() >= 20
+}
+
+test "every plan is a best route in a session that falls into ruts" (seed: u64) {
+  _ = run_quiet_session(seed, 1 + Int(seed % 8), has_plans: true)
+}
+
+test "every plan is a best route in a session that falls into traps" (seed: u64) {
+  _ = run_trapped_session(seed, has_plans: true)
+}
+
+test "plans that have to leave a rut or a trap are met, and judged" {
+  judges = List.filled_by(20, seed => run_trapped_session(u64(seed), has_plans: true))
+  expect judges.sum(judge => judge.planned_rut_exits) >= 10
+  expect judges.sum(judge => judge.planned_trap_exits) >= 10
 }
 
 test "every step keeps the rules with each preference at the ends of its range" {
@@ -328,4 +468,6 @@ test "every step keeps the rules with each preference at the ends of its range" 
     play(edit player, edit judge, u64.max_value(), random_label(edit rng))
     play(edit player, edit judge, rng.next(), random_label(edit rng))
   }
+
+  for _ in 0..10 { plan_at_random(edit player, edit judge, edit rng) }
 }

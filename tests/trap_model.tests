@@ -20,7 +20,7 @@ pub fn all_traps(keys: [Int], banned: Set<Int>, min_context: Int, patience: Int)
   traps
 }
 
-fn is_seamless(keys: [Int], place: Int, to: Int, length: Int) -> Bool {
+pub fn is_seamless(keys: [Int], place: Int, to: Int, length: Int) -> Bool {
   to == place or (length <= min(place, to) and keys[place - length..place] == keys[to - length..to])
 }
 
