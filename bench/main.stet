@@ -1,4 +1,5 @@
-// Times learning and playing, on ordinary sources and on the ones that are hardest for the package.
+// Times learning, playing and planning, on ordinary sources and on the ones that are hardest for
+// the package.
 import improvise { Improviser, Positive, Preferences }
 import random
 
@@ -30,6 +31,16 @@ fn time_steps(
   "mean {total.micros() / step_count} us, slowest {slowest.micros()} us"
 }
 
+fn time_plans(edit player: Improviser<Int, Int, Int>, edit rng: random.Rng) {
+  for max_run in [1, 16, 1_000_000] {
+    player.preferences.max_run = max_run
+    guides = List.filled_by(96, _ => some(rng.below(4)))
+    start = Clock.monotonic()
+    _ = player.plan(rng.next(), guides) else panic("most of the source may be played")
+    Console.print("  a plan of 96, with runs of {max_run}: {(Clock.monotonic() - start).ms()} ms")
+  }
+}
+
 // The source ends with a chorus, three times over, and the walk has time to leave it.
 fn time_trap(size: Size, chorus_size: Positive) {
   var player = Improviser<Int, Int, Int>.new()
@@ -57,6 +68,7 @@ fn main() {
       Console.print("  no guide:       {time_steps(edit player, none)}")
       Console.print("  a known label:  {time_steps(edit player, 1)}")
       Console.print("  an unknown one: {time_steps(edit player, 99)}")
+      time_plans(edit player, edit rng)
     }
 
     time_trap(size, 40)
