@@ -164,11 +164,34 @@ pub fn Oracle.places_like(self, place: Size, length: Size) -> List<Size> {
 
 // Returns a number for each place, which it shares with just the places that `places_like` finds.
 pub fn Oracle.context_groups(self, length: Size) -> List<Size> {
+  claim result.size == @keys.size + 1 and result.all(group => group <= @keys.size)
+  claim every a in 0..result.size {
+    every b in 0..result.size {
+      (result[a] == result[b]) == (a == b or have_same_context(@keys, a, b, length))
+    }
+  }
+
+  spec firsts = first_matches(@keys, length)
+  proof first_matches_are_groups(@keys, length)
   var groups = List.filled_by(@keys.size + 1, place => Size(place))
   for place in 0..groups.size {
+    invariant groups.size == firsts.size and every other in 0..groups.size {
+      groups[other] == if firsts[other] < place { firsts[other] } else { other }
+    }
+
     // A group takes the number of its first place, so each is only searched for once.
     if groups[place] < place { continue }
-    for other in @places_like(place, length) { groups[other] = place }
+    matches = @places_like(place, length)
+    prove firsts[place] == place
+    prove every other in 0..firsts.size { matches.has(other) == (firsts[other] == place) }
+    spec before = groups
+    for at, other in matches {
+      invariant groups.size == before.size and every each in 0..groups.size {
+        groups[each] == if matches[..at].has(each) { place } else { before[each] }
+      }
+
+      groups[other] = place
+    }
   }
 
   groups
