@@ -3,6 +3,9 @@
 // A route is a series of runs, joined by *leaps*, which are jumps or breaks. Working back from the
 // last step, a run costs the least, over the steps where it could end, of its misses up to there
 // and the best leap from there. So no table has to count how long the run has been.
+
+part proofs/routes
+
 import ./sliding_min { Cost, SlidingMin, add_costs, impossible }
 
 // All that a plan's costs depend on.
@@ -18,6 +21,11 @@ pub data Chart<Label: Equal + Copy + Owned> {
   break_cost: Cost,
   miss_cost: Cost,
 }
+  where groups.size == labels.size + 1
+    and groups.all(group => group <= labels.size)
+    and is_banned.size == labels.size
+    and may_end.size == labels.size
+    and max_run >= 1
 
 // The source positions that were last played in a row, up to but not including `end`.
 pub data Run { end: Size, length: Size }
@@ -30,8 +38,13 @@ pub type RouteCosts<Label: Equal + Copy + Owned> {
   // By place, if the step leaps from there. An extra row is for ending there.
   leaps: List<List<Cost>>,
 }
+  claim @landings.size == @chart.guides.size and @leaps.size == @chart.guides.size + 1
+  claim every step, row in @landings { @chart.are_landings(step, row) }
+  claim every step, row in @leaps { @chart.are_leaps(step, row) }
 
 pub fn RouteCosts.new(take chart: Chart<Label>) -> RouteCosts<Label> {
+  claim identical(result.chart, old chart)
+
   size = chart.labels.size
   length = chart.guides.size
   var landings = List.filled(length, List<Cost>()), leaps = List.filled(length + 1, List<Cost>())
@@ -40,15 +53,24 @@ pub fn RouteCosts.new(take chart: Chart<Label>) -> RouteCosts<Label> {
   // For each such sum, a window holds what the run would cost if it ended at each later step.
   var windows = List.filled(size + length + 1, SlidingMin.new())
   for step in reverse 0..length + 1 {
+    invariant windows.size == size + length + 1
+      and landings.size == length
+      and leaps.size == length + 1
+    invariant every done in step..length { chart.are_landings(done, landings[done]) }
+    invariant every done in step..length + 1 { chart.are_leaps(done, leaps[done]) }
+    invariant every at, window in windows {
+      if at >= length - step { chart.holds_runs(window, step, at - (length - step)) }
+    }
+
     edit runs = windows[length - step..length - step + size + 1]
     if step == length {
       leaps[step] = List.filled_by(size + 1, place => chart.end_cost(place))
     } else {
       landings[step] = chart.price_landings(step, edit runs)
-      leaps[step] = chart.price_leaps(landings[step])
+      leaps[step] = chart.price_leaps(landings[step], proof_only(step))
     }
 
-    for place, cost in leaps[step] { runs[place].push(step, cost) }
+    chart.end_runs(step, leaps[step], edit runs)
   }
 
   RouteCosts { chart, landings, leaps }
@@ -57,6 +79,12 @@ pub fn RouteCosts.new(take chart: Chart<Label>) -> RouteCosts<Label> {
 // Returns, for each position, the least that the rest of the plan costs if this step plays it.
 // `place` is only apart from the end of the run after a restart.
 pub fn RouteCosts.by_position(self, step: Size, place: Size, run: Run) -> List<Cost> {
+  require step < @chart.guides.size, place <= @chart.labels.size
+  claim result.size == @chart.labels.size
+  claim every position, cost in result {
+    cost == @chart.best_via(step, place, run.end, run.length, position)
+  }
+
   List.filled_by(@chart.labels.size, position => {
     rest = if position == run.end { @price_going_on(step, run) } else { @landings[step][position] }
     add_costs(@chart.seam_cost(place, position), rest)
@@ -65,9 +93,24 @@ pub fn RouteCosts.by_position(self, step: Size, place: Size, run: Run) -> List<C
 
 // The run that's under way has less room than a new one, so each of its ends is tried in turn.
 fn RouteCosts.price_going_on(self, step: Size, run: Run) -> Cost {
+  require step < @chart.guides.size, run.end < @chart.labels.size
+  spec last_end = @chart.last_end(step, run.length)
+  claim result
+    == if step < last_end { @chart.best_playing(step, run.end, last_end) } else { impossible }
+
   left = min(@chart.guides.size - step, @chart.labels.size - run.end)
   var cost: Cost = impossible
   for ahead in reverse 0..min(@chart.max_run - run.length, left) {
+    invariant ahead < 0
+      or cost
+        == if step + ahead < last_end and ahead < left {
+          @chart.best_playing(step + ahead, run.end + ahead, last_end)
+        } else {
+          impossible
+        }
+
+    invariant ahead >= 0 or cost == impossible
+
     rest = min(cost, @leaps[step + ahead + 1][run.end + ahead + 1])
     cost = add_costs(@chart.item_cost(step + ahead, run.end + ahead), rest)
   }
@@ -75,23 +118,69 @@ fn RouteCosts.price_going_on(self, step: Size, run: Run) -> Cost {
   cost
 }
 
-// Moves each run's start back to this step, and returns what the runs then cost.
 fn Chart.price_landings(self, step: Size, edit runs: [SlidingMin]) -> List<Cost> {
-  last_end = step + min(@max_run, @guides.size - step)
+  require step < @guides.size, runs.size == @groups.size
+  proved require every place, run in runs { @holds_runs(run, step + 1, place + 1) }
+  claim @are_landings(step, result)
+  claim every place, run in runs { @holds_copies(run, step, place) }
+
   var costs = List<Cost>.filled(@labels.size, impossible)
   for position in 0..@labels.size {
-    edit run = runs[position]
-    run.drop_after(last_end)
-    run.charge(@item_cost(step, position))
-    costs[position] = run.least()
+    invariant costs.size == @labels.size
+    invariant every done in 0..position {
+      @holds_copies(runs[done], step, done) and costs[done] == @best_landing(step, done)
+    }
+
+    invariant every place in position..runs.size { @holds_runs(runs[place], step + 1, place + 1) }
+
+    costs[position] = @extend_run(step, position, edit runs[position])
   }
 
   costs
 }
 
-fn Chart.price_leaps(self, landings: [Cost]) -> List<Cost> {
+// Moves a run's start back to this step, and returns what it then costs.
+fn Chart.extend_run(self, step: Size, position: Size, edit run: SlidingMin) -> Cost {
+  require step < @guides.size, position < @labels.size
+  proved require @holds_runs(run, step + 1, position + 1)
+  claim @holds_copies(run, step, position) and result == @best_landing(step, position)
+
+  run.drop_after(step + min(@max_run, @guides.size - step))
+  run.charge(@item_cost(step, position))
+  run.least()
+}
+
+// Lets each run end at this step.
+fn Chart.end_runs(self, step: Size, leaps: [Cost], edit runs: [SlidingMin]) {
+  require step <= @guides.size, runs.size == leaps.size
+  proved require @are_leaps(step, leaps)
+  proved require every place, run in runs { @holds_copies(run, step, place) }
+  claim every place, run in runs { @holds_runs(run, step, place) }
+
+  for place, cost in leaps {
+    invariant every done in 0..place { @holds_runs(runs[done], step, done) }
+    invariant every other in place..runs.size { @holds_copies(runs[other], step, other) }
+
+    runs[place].push(step, cost)
+  }
+}
+
+fn Chart.price_leaps(self, landings: [Cost], step: ProofOnly<Int>) -> List<Cost> {
+  require landings.size == @labels.size
+  proved require 0 <= step < @guides.size and @are_landings(step, landings)
+  claim @are_leaps(step, result)
+
   var anywhere = BestTwo {}, by_group = List.filled(@groups.size, BestTwo {})
   for position, cost in landings {
+    invariant by_group.size == @groups.size
+    invariant anywhere.is_before(position) and every two in by_group { two.is_before(position) }
+    invariant every place in 0..@groups.size {
+      @best_leap(step, place, position) == min(
+        by_group[@groups[place]].least_except(place),
+        @break_cost + anywhere.least_except(place),
+      )
+    }
+
     anywhere.offer(position, cost)
     by_group[@groups[position]].offer(position, cost)
   }
@@ -106,6 +195,13 @@ fn Chart.price_leaps(self, landings: [Cost]) -> List<Cost> {
 data BestTwo { position: Size = 0, best: Cost = impossible, second: Cost = impossible }
 
 fn BestTwo.offer(edit self, position: Size, cost: Cost) {
+  proved require @is_before(position)
+  claim @is_before(position + 1)
+  claim every other: Int {
+    @least_except(other)
+      == min((old self).least_except(other), if other == position { impossible } else { cost })
+  }
+
   if cost < @best {
     self = BestTwo { position, best: cost, second: @best }
   } else {
@@ -118,14 +214,81 @@ fn BestTwo.least_except(self, position: Int) -> Cost {
 }
 
 fn Chart.item_cost(self, step: Int, position: Int) -> Cost {
+  require 0 <= step < @guides.size, 0 <= position < @labels.size
+
   if @is_banned[position] { return impossible }
   if @guides[step] is none or @labels[position] == @guides[step] { 0 } else { @miss_cost }
 }
 
 fn Chart.seam_cost(self, place: Int, position: Int) -> Cost {
+  require 0 <= place < @groups.size, 0 <= position < @groups.size
+
   if @groups[place] == @groups[position] { 0 } else { @break_cost }
 }
 
 fn Chart.end_cost(self, place: Int) -> Cost {
+  require place <= @labels.size
+
   if place > 0 and @may_end[place - 1] { 0 } else { impossible }
+}
+
+// The claims are written in terms of these definitions, which try every route. Each is the least
+// that the plan can cost from `step` on.
+
+// The step plays `position`, after a run of `length` that ended just before `end`.
+pub spec fn Chart.best_via(
+  self,
+  step: Int,
+  place: Int,
+  end: Int,
+  length: Int,
+  position: Int,
+) -> Int {
+  if not (0 <= place <= @labels.size and 0 <= position < @labels.size) { return impossible }
+  if position == end and length >= @max_run { return impossible }
+  last_end = @last_end(step, if position == end { length } else { 0 })
+  min(@seam_cost(place, position) + @best_playing(step, position, last_end), impossible)
+}
+
+// The step by which a run has to end, if it has this length before `step`.
+pub spec fn Chart.last_end(self, step: Int, length: Int) -> Int {
+  min(step + @max_run - length, @guides.size)
+}
+
+// The walk is at `place`, in a run that has to end by the step `last_end`.
+pub spec fn Chart.best(self, step: Int, place: Int, last_end: Int) -> Int {
+  claim 0 <= result <= impossible
+  decreases (@guides.size - step, @labels.size + 2)
+
+  if not (0 <= step <= @guides.size and 0 <= place <= @labels.size) { return impossible }
+  if step == @guides.size { return @end_cost(place) }
+  leap = @best_leap(step, place, @labels.size)
+  if step < last_end { min(leap, @best_playing(step, place, last_end)) } else { leap }
+}
+
+// The step leaps to one of the first `count` positions.
+spec fn Chart.best_leap(self, step: Int, place: Int, count: Int) -> Int {
+  claim 0 <= result <= impossible
+  decreases (@guides.size - step, count + 1)
+
+  if not (0 <= step < @guides.size and 0 <= place <= @labels.size and 0 < count <= @labels.size) {
+    return impossible
+  }
+
+  position = count - 1
+  others = @best_leap(step, place, position)
+  if position == place { return others }
+  min(others, @seam_cost(place, position) + @best_playing(step, position, @last_end(step, 0)))
+}
+
+spec fn Chart.best_playing(self, step: Int, position: Int, last_end: Int) -> Int {
+  claim 0 <= result <= impossible
+  decreases (@guides.size - step, 0)
+
+  if not (0 <= step < @guides.size and 0 <= position < @labels.size) { return impossible }
+  min(@item_cost(step, position) + @best(step + 1, position + 1, last_end), impossible)
+}
+
+spec fn Chart.best_landing(self, step: Int, position: Int) -> Int {
+  @best_playing(step, position, @last_end(step, 0))
 }
