@@ -10,14 +10,14 @@ pub module
 // A panic would stop the host's performance, so every index is proved.
 must only panic explicitly
 
-part plans, proofs/stays
+part plans, proofs/plans, proofs/stays
 
 import random
 import ./bans { Bans }
 import ./loops { find_loop }
 import ./oracle { Oracle, have_same_context }
 import ./position_set { PositionSet }
-import ./routes { Chart, RouteCosts, Run }
+import ./routes { Chart, RouteCosts, Run, best_is_least, best_via_is_a_step, best_at_end }
 import ./ruts { RutDetector }
 import ./sliding_min { Cost, impossible }
 import ./traps {
@@ -419,6 +419,15 @@ fn Improviser.choose(self, guide: Label?, is_held: Bool, edit rng: random.Rng) -
   claim if result is some(position) { @heeds_patience(position, guide) }
 
   if not is_held and @choose_trap_exit(guide, edit rng) is some(position) { return position }
+  @choose_ordinary(guide, edit rng)
+}
+
+// Chooses as if there were no trap.
+fn Improviser.choose_ordinary(self, guide: Label?, edit rng: random.Rng) -> Size? {
+  claim if result is some(position) { @could_choose(position, guide) }
+  claim if result is none {
+    every position in 0..@items.size { not @may_play(position) }
+  }
 
   anything = Wish<Label> { label: none }
   if guide is not none {
@@ -656,6 +665,14 @@ pub spec fn Improviser.only_a_break_leaves(self, trap: [Size]) -> Bool {
 
 spec fn Improviser.can_break_out_of_trap(self) -> Bool {
   @is_tired_of_trap() and @trap is some(trap) and @only_a_break_leaves(trap.positions.list)
+}
+
+// Says whether a single step may play this position, for any reason but to leave a trap.
+pub spec fn Improviser.could_choose(self, position: Size, guide: Label?) -> Bool {
+  @may_play(position)
+    and (@is_seamless(position) or @is_worth_a_break(position, guide))
+    and @heeds_guide(position, guide)
+    and @heeds_patience(position, guide)
 }
 
 // Unless it's out of a trap, a break has to do what each seamless step wouldn't: leave a rut, or

@@ -10,27 +10,106 @@ pub fn Improviser.plan(
   guides: [Label?],
   ending: K? = none,
 ) -> List<Step<Item, Label>>? {
+  spec start = old self
+  claim terminates
+  claim start.has_same_setup(self)
+  claim if guides.is_empty() or result is none { identical(self, start) }
+  claim if result is none {
+    every route: List<Size> { not start.is_route(route, guides.size, ending) }
+  }
+
+  claim if result is some(steps) { start.is_route(route_of(steps), guides.size, ending) }
+  claim if result is some(steps) {
+    start.are_true_steps(steps) and start.leads_by(route_of(steps), self)
+  }
+
+  claim if result is some(steps) and guides.first() is some(guide) {
+    any exit: Exit {
+      start.is_due(exit, guide) and start.is_best(route_of(steps), guides, ending, exit)
+    }
+  }
+
   var steps = List<Step<Item, Label>>()
   if guides.is_empty() { return steps }
 
-  routes = RouteCosts.new(@chart(guides, ending))
+  tables = RouteCosts.new(@chart(guides, ending))
   var rng = random.new(random_number)
-  for step in 0..guides.size {
-    costs = routes.by_position(step, @place(), @run)
-    var choices = possible_positions(costs)
+  for at in 0..guides.size {
+    invariant steps.size == at and start.has_same_setup(self) and (at > 0 or identical(self, start))
+    invariant start.are_true_steps(steps) and start.leads_by(route_of(steps), self)
+    invariant start.is_on_course(tables.chart, route_of(steps))
 
-    // Only the first step can find none, since each choice is part of a whole route.
-    if choices.is_empty() { return none }
-    @look_for_trap()
-    if step == 0 { choices = @keep_ways_out(choices, guides[0], edit rng) }
-    position = @choose_among(cheapest(choices, costs), routes.chart.groups, edit rng)
-    steps.push(@step_to(position))
+    // Only the first step can be none, since each one is part of a whole route.
+    proof dead_end_means_no_route(start, tables.chart, ending, route_of(steps))
+    spec before = self
+    step = try @plan_step(tables, at, edit rng)
+    proof step_adds_to_steps(start, steps, before, step, self)
+    proof step_keeps_course(start, tables.chart, ending, route_of(steps), step.position)
+    steps.push(step)
   }
 
+  proof whole_course_is_best(start, tables.chart, ending, route_of(steps))
   steps
 }
 
+// Plays a step from which a best route can be finished.
+fn Improviser.plan_step(
+  edit self,
+  tables: RouteCosts<Label>,
+  at: Size,
+  edit rng: random.Rng,
+) -> Step<Item, Label>? {
+  require at < tables.chart.guides.size, tables.chart.labels.size == @items.size
+  spec start = old self
+  claim if result is none {
+    identical(self, start) and tables.chart.is_dead_end(at, start.spot())
+  }
+
+  claim if result is some(step) {
+    start.has_same_setup(self)
+      and start.is_true_step(step, start.place())
+      and start.has_stepped_to(step.position, self)
+  }
+
+  claim if result is some(step) {
+    if at == 0 {
+      start.is_best_start(tables.chart, step.position)
+    } else {
+      tables.chart.is_cheapest(at, start.spot(), step.position)
+    }
+  }
+
+  costs = tables.by_position(at, @place(), @run)
+  var choices = possible_positions(costs)
+  prove every position in 0..@items.size {
+    tables.chart.best_via(at, start.spot(), position) == costs[position]
+      and choices.has(position) == (costs[position] < impossible)
+  }
+
+  if choices.is_empty() { return none }
+
+  @look_for_trap()
+  spec var exit = Exit { is_from_rut: false, trap: [] }
+  if at == 0 {
+    guide = tables.chart.guides[0]
+    way_out = @way_out(guide, edit rng)
+    spec exit = @exit_for(way_out)
+    proof rut_ignores_trap(start, self, guide)
+    proof tired_trap_is_heard_out(start, self)
+    prove start.is_due(exit, guide)
+    choices = @keep_ways_out(choices, way_out)
+  }
+
+  position = @choose_among(cheapest(choices, costs), tables.chart.groups, edit rng)
+  prove if at == 0 { start.starts_best(tables.chart, position, exit) }
+  @step_to(position)
+}
+
 fn Improviser.chart(self, guides: [Label?], ending: K?) -> Chart<Label> {
+  claim identical(result.guides, guides) and @is_charted(result, ending)
+
+  if guides.size > 1 << 30 { panic("the costs of over a billion steps would overflow") }
+
   // One fault of the worse kind costs more than one of the other kind at every step.
   worse: Cost = guides.size + 1
   Chart {
@@ -46,36 +125,48 @@ fn Improviser.chart(self, guides: [Label?], ending: K?) -> Chart<Label> {
 }
 
 fn possible_positions(costs: [Cost]) -> List<Size> {
+  claim every position: Size {
+    result.has(position) == (position < costs.size and costs[position] < impossible)
+  }
+
   List.filled_by(costs.size, position => Size(position)).filter(at => costs[at] < impossible)
 }
 
-// Keeps the choices that leave a rut or a trap, if a single step with this guide would have to.
-fn Improviser.keep_ways_out(
-  edit self,
-  take choices: List<Size>,
-  guide: Label?,
-  edit rng: random.Rng,
-) -> List<Size> {
+// Says whether a single step with this guide would have to leave a rut, a trap or both.
+fn Improviser.way_out(edit self, guide: Label?, edit rng: random.Rng) -> Wish<Label> {
+  proved require @trap is none or @has_noticed_trap()
+  claim identical(self, Improviser { ..old self, trap: @trap })
+  claim if old @trap is some(before) {
+    @trap is some(trap) and identical(trap, Trap { ..before, own_labels: trap.own_labels })
+  } else {
+    @trap is none
+  }
+
+  claim if @must_leave_rut(guide) { result.must_be_fresh }
+  claim if result.must_be_fresh { @must_leave_rut(guide) or result.must_leave_trap }
+  claim if result.must_leave_trap { @is_tired_of_trap() }
+  claim if guide is none and @can_break_out_of_trap() { result.must_leave_trap }
+
   is_held = @is_held_by(guide)
-  single = @choose(guide, is_held, edit rng) else panic("a route's first step may be played")
+  is_in_rut = @ruts.is_in_rut(@preferences.patience)
+  if not is_held and @choose_trap_exit(guide, edit rng) is not none {
+    return Wish { label: none, must_be_fresh: is_in_rut, must_leave_trap: true }
+  }
 
   // Whether a single step leaves a rut doesn't depend on chance, so one try settles it.
-  if @ruts.is_in_rut(@preferences.patience) and @is_fresh(single) {
-    choices = narrow(choices, position => @is_fresh(position))
+  single = @choose_ordinary(guide, edit rng) else panic("a route's first step may be played")
+  Wish {
+    label: none,
+    must_be_fresh: is_in_rut and @is_fresh(single),
+    must_leave_trap: not is_held and @is_tired_of_trap() and @always_leaves_trap(single, guide),
   }
-
-  if not is_held and @must_leave_trap(single, guide, edit rng) {
-    choices = narrow(choices, position => not @is_in_trap(position))
-  }
-
-  choices
 }
 
-// Says whether the walk is tired of a trap, and any single step would leave it. `single` is one
-// such step's choice.
-fn Improviser.must_leave_trap(self, single: Size, guide: Label?, edit rng: random.Rng) -> Bool {
-  if not @is_tired_of_trap() or @is_in_trap(single) { return false }
-  if @choose_trap_exit(guide, edit rng) is not none { return true }
+// Says whether a step that chose `single` would have left the trap with any random number.
+fn Improviser.always_leaves_trap(self, single: Size, guide: Label?) -> Bool {
+  require single < @items.size
+
+  if @is_in_trap(single) { return false }
 
   // After a restart, if one jump leads out then they all do.
   if @move_to(single) != :break { return true }
@@ -89,11 +180,39 @@ fn Improviser.must_leave_trap(self, single: Size, guide: Label?, edit rng: rando
   @trap is some(trap) and not trap.positions.list.any(position => @can_play(position, wish))
 }
 
+// Keeps the choices that leave what the wish says to, as far as any do.
+fn Improviser.keep_ways_out(self, take choices: List<Size>, wish: Wish<Label>) -> List<Size> {
+  spec exit = @exit_for(wish)
+  claim result.is_empty() == (old choices).is_empty()
+  claim every kept in result {
+    (old choices).has(kept) and every other in old choices {
+      if result.has(other) {
+        @rank(kept, exit) == @rank(other, exit)
+      } else {
+        @rank(kept, exit) < @rank(other, exit)
+      }
+    }
+  }
+
+  if wish.must_be_fresh { choices = narrow(choices, position => @is_fresh(position)) }
+  if wish.must_leave_trap {
+    choices = narrow(choices, position => not @is_in_trap(position))
+  }
+
+  choices
+}
+
 fn Improviser.is_fresh(self, position: Size) -> Bool {
   not @ruts.is_repeat(position, @preferences.patience)
 }
 
 fn cheapest(choices: [Size], costs: [Cost]) -> List<Size> {
+  proved require not choices.is_empty() and choices.all(position => position < costs.size)
+  claim not result.is_empty()
+  claim every position in result {
+    choices.has(position) and choices.all(other => costs[position] <= costs[other])
+  }
+
   least = choices.map(position => costs[position]).min()
   choices.filter(position => costs[position] == least)
 }
@@ -105,6 +224,10 @@ fn Improviser.choose_among(
   groups: [Size],
   edit rng: random.Rng,
 ) -> Size {
+  proved require groups.size == @items.size + 1
+  proved require not choices.is_empty() and choices.all(position => position < @items.size)
+  claim (old choices).has(result)
+
   if @ruts.is_in_rut(@preferences.patience) {
     choices = narrow(choices, position => @is_fresh(position))
   }
@@ -120,4 +243,156 @@ fn Improviser.choose_among(
 fn narrow(take choices: List<Size>, is_wanted: pure fn(Size) -> Bool) -> List<Size> {
   wanted = choices.filter(position => is_wanted(position))
   if wanted.is_empty() { choices } else { wanted }
+}
+
+// The claims of `plan` are written in terms of these definitions.
+
+pub spec fn route_of<Item: Copy + Owned, Label: Copy + Owned>(
+  steps: [Step<Item, Label>],
+) -> [Size] {
+  steps.map(step => step.position)
+}
+
+// The source, the bans and the preferences are the same.
+pub spec fn Improviser.has_same_setup(self, later: Improviser<Item, K, Label>) -> Bool {
+  identical(later, Improviser {
+    ..self,
+    run: later.run,
+    is_new_phrase: later.is_new_phrase,
+    ruts: later.ruts,
+    trap: later.trap,
+  })
+}
+
+// Playing the route takes the walk to where `later` is.
+pub spec fn Improviser.leads_by(self, route: [Size], later: Improviser<Item, K, Label>) -> Bool {
+  later.heard() == @heard() + route and later.spot() == @spot_after(route)
+}
+
+pub type Spot = routes.Spot
+
+pub spec fn Improviser.spot(self) -> Spot {
+  Spot { place: @place(), run_end: @run_end(), run_length: @run_length() }
+}
+
+pub spec fn Improviser.spot_after(self, route: [Size]) -> Spot {
+  claim result.run_length >= 0
+
+  last = route.last() else return @spot()
+  @spot_after(route[..route.size - 1]).after(last)
+}
+
+pub spec fn Improviser.is_route(self, route: [Size], length: Int, ending: K?) -> Bool {
+  route.size == length
+    and @may_follow(route)
+    and if route.last() is some(last) { @has_ending(last, ending) }
+}
+
+pub spec fn Improviser.has_ending(self, position: Int, ending: K?) -> Bool {
+  0 <= position < @keys().size and (ending is none or ending == @keys()[position])
+}
+
+// The route keeps the bans and the run limit.
+pub spec fn Improviser.may_follow(self, route: [Size]) -> Bool {
+  every at, position in route {
+    position < @items.size
+      and not @is_banned(position)
+      and @spot_after(route[..at + 1]).run_length <= @preferences.max_run
+  }
+}
+
+pub spec fn Improviser.are_true_steps(self, steps: [Step<Item, Label>]) -> Bool {
+  every at, step in steps {
+    @is_true_step(step, if at == 0 { @place() } else { steps[at - 1].position + 1 })
+  }
+}
+
+// The step has its own item and label, and says how it was really reached from `place`.
+pub spec fn Improviser.is_true_step(self, step: Step<Item, Label>, place: Int) -> Bool {
+  step.position < @items.size
+    and identical(step.item, @items[step.position])
+    and identical(step.label, @labels[step.position])
+    and step.from == place
+    and (step.move == :copy) == (step.position == place)
+    and (step.move == :break) == @is_break(place, step.position)
+}
+
+pub spec fn Improviser.is_break(self, place: Int, position: Int) -> Bool {
+  position != place and not have_same_context(@keys(), place, position, @preferences.min_context)
+}
+
+pub spec fn Improviser.breaks_in(self, route: [Size]) -> Int {
+  claim 0 <= result <= route.size
+
+  last = route.last() else return 0
+  before = route[..route.size - 1]
+  @breaks_in(before) + if @is_break(@spot_after(before).place, last) { 1 } else { 0 }
+}
+
+pub spec fn Improviser.misses_in(self, route: [Size], guides: [Label?]) -> Int {
+  claim 0 <= result <= route.size
+
+  last = route.last() else return 0
+  at = route.size - 1
+  is_miss = at < guides.size and guides[at] is not none and not @has_label(last, guides[at])
+  @misses_in(route[..at], guides) + if is_miss { 1 } else { 0 }
+}
+
+// What a plan's first step has to leave, if it can. `trap` is empty if there's none to leave.
+pub spec data Exit { is_from_rut: Bool, trap: List<Size> }
+
+// Every step that the claims of `next` allow leaves the rut.
+pub spec fn Improviser.must_leave_rut(self, guide: Label?) -> Bool {
+  @ruts.is_in_rut(@preferences.patience) and every position in 0..@items.size {
+    if @could_choose(position, guide) { @leaves_rut(position) }
+  }
+}
+
+// This leaves open which guides hold the walk in a trap that it's tired of.
+pub spec fn Improviser.is_due(self, exit: Exit, guide: Label?) -> Bool {
+  (if @must_leave_rut(guide) { exit.is_from_rut })
+    and (if exit.is_from_rut { @must_leave_rut(guide) or not exit.trap.is_empty() })
+    and (exit.trap.is_empty() or @has_heard_out(exit.trap))
+    and every trap: List<Size> {
+      if guide is none and @is_time_to_leave(trap) {
+        every position in trap { exit.trap.has(position) }
+      }
+    }
+}
+
+pub spec fn Improviser.has_heard_out(self, trap: [Size]) -> Bool {
+  @is_trap(trap)
+    and @preferences.patience is some(steps)
+    and @has_stayed_in(trap, trap.size + 2 * steps)
+}
+
+// A route only counts if no other's first step has a lower rank. Staying in a rut is the worse.
+pub spec fn Improviser.rank(self, first: Size, exit: Exit) -> Int {
+  (if exit.is_from_rut and @is_repeat(first) { 2 } else { 0 })
+    + if exit.trap.has(first) { 1 } else { 0 }
+}
+
+// The route counts, and none that counts does better.
+pub spec fn Improviser.is_best(
+  self,
+  route: [Size],
+  guides: [Label?],
+  ending: K?,
+  exit: Exit,
+) -> Bool {
+  every other: List<Size> {
+    if @is_route(other, guides.size, ending) and route.size > 0 and other.size > 0 {
+      @rank(route[0], exit) <= @rank(other[0], exit)
+        and if @rank(route[0], exit) == @rank(other[0], exit) { @is_as_good(route, other, guides) }
+    }
+  }
+}
+
+pub spec fn Improviser.is_as_good(self, route: [Size], other: [Size], guides: [Label?]) -> Bool {
+  breaks_saved = @breaks_in(other) - @breaks_in(route)
+  misses_saved = @misses_in(other, guides) - @misses_in(route, guides)
+  match @preferences.guidance {
+    :prefer => breaks_saved > 0 or (breaks_saved == 0 and misses_saved >= 0)
+    :insist => misses_saved > 0 or (misses_saved == 0 and breaks_saved >= 0)
+  }
 }

@@ -82,7 +82,8 @@ pub fn RouteCosts.by_position(self, step: Size, place: Size, run: Run) -> List<C
   require step < @chart.guides.size, place <= @chart.labels.size
   claim result.size == @chart.labels.size
   claim every position, cost in result {
-    cost == @chart.best_via(step, place, run.end, run.length, position)
+    cost
+      == @chart.best_via(step, Spot { place, run_end: run.end, run_length: run.length }, position)
   }
 
   List.filled_by(@chart.labels.size, position => {
@@ -213,14 +214,14 @@ fn BestTwo.least_except(self, position: Int) -> Cost {
   if position == @position { @second } else { @best }
 }
 
-fn Chart.item_cost(self, step: Int, position: Int) -> Cost {
+pub fn Chart.item_cost(self, step: Int, position: Int) -> Cost {
   require 0 <= step < @guides.size, 0 <= position < @labels.size
 
   if @is_banned[position] { return impossible }
   if @guides[step] is none or @labels[position] == @guides[step] { 0 } else { @miss_cost }
 }
 
-fn Chart.seam_cost(self, place: Int, position: Int) -> Cost {
+pub fn Chart.seam_cost(self, place: Int, position: Int) -> Cost {
   require 0 <= place < @groups.size, 0 <= position < @groups.size
 
   if @groups[place] == @groups[position] { 0 } else { @break_cost }
@@ -232,31 +233,40 @@ fn Chart.end_cost(self, place: Int) -> Cost {
   if place > 0 and @may_end[place - 1] { 0 } else { impossible }
 }
 
-// The claims are written in terms of these definitions, which try every route. Each is the least
-// that the plan can cost from `step` on.
+// The claims are written in terms of these definitions. Those named `best` try every route, and
+// give the least that the plan can cost from `step` on.
 
-// The step plays `position`, after a run of `length` that ended just before `end`.
-pub spec fn Chart.best_via(
-  self,
-  step: Int,
-  place: Int,
-  end: Int,
-  length: Int,
-  position: Int,
-) -> Int {
-  if not (0 <= place <= @labels.size and 0 <= position < @labels.size) { return impossible }
-  if position == end and length >= @max_run { return impossible }
-  last_end = @last_end(step, if position == end { length } else { 0 })
-  min(@seam_cost(place, position) + @best_playing(step, position, last_end), impossible)
+// Where the walk is.
+pub spec data Spot { place: Int, run_end: Int, run_length: Int }
+
+pub spec fn Spot.after(self, position: Int) -> Spot {
+  Spot {
+    place: position + 1,
+    run_end: position + 1,
+    run_length: if position == @run_end { @run_length + 1 } else { 1 },
+  }
+}
+
+// The step plays `position`.
+pub spec fn Chart.best_via(self, step: Int, spot: Spot, position: Int) -> Int {
+  if not (0 <= spot.place <= @labels.size and 0 <= position < @labels.size) { return impossible }
+  length = spot.after(position).run_length
+  if length > @max_run { return impossible }
+  rest = @best_playing(step, position, @last_end(step + 1, length))
+  min(@seam_cost(spot.place, position) + rest, impossible)
+}
+
+pub spec fn Chart.best_from(self, step: Int, spot: Spot) -> Int {
+  @best(step, spot.place, @last_end(step, spot.run_length))
 }
 
 // The step by which a run has to end, if it has this length before `step`.
-pub spec fn Chart.last_end(self, step: Int, length: Int) -> Int {
+spec fn Chart.last_end(self, step: Int, length: Int) -> Int {
   min(step + @max_run - length, @guides.size)
 }
 
 // The walk is at `place`, in a run that has to end by the step `last_end`.
-pub spec fn Chart.best(self, step: Int, place: Int, last_end: Int) -> Int {
+spec fn Chart.best(self, step: Int, place: Int, last_end: Int) -> Int {
   claim 0 <= result <= impossible
   decreases (@guides.size - step, @labels.size + 2)
 
