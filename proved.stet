@@ -1,10 +1,16 @@
 // Laws about several steps, as a listener would check them. This file is only here for its proofs.
 import ./improvise {
-  Improviser, Positive, long_stay_ends, look_comes_in_time, loop_leaves_room, next_look,
-  traps_are_apart,
+  Improviser, Positive, Spot, long_stay_ends, look_comes_in_time, loop_leaves_room, next_look,
+  route_of, traps_are_apart,
 }
 
-pub type Event = learn(Text, Int) | ban(Size, Size) | unban(Size, Size) | restart | play(u64, Text?)
+pub type Event =
+  | learn(Text, Int)
+  | ban(Size, Size)
+  | unban(Size, Size)
+  | restart
+  | play(u64, Text?)
+  | plan(u64, List<Text?>, Int?)
 
 // Returns the positions that were played. The claim looks only at those, and not at the player's
 // own count of its run.
@@ -29,6 +35,26 @@ pub fn perform(edit player: Improviser<Text, Int>, events: [Event]) -> List<Size
       :restart => player.restart()
       :play(number, guide) => if player.next(number, guide) is some(step) {
         heard.push(step.position)
+      }
+      :plan(number, guides, ending) => {
+        spec before = player
+        steps = player.plan(number, guides, ending) else continue
+        spec route = route_of(steps)
+        for at, step in steps {
+          invariant has_no_run_over(heard, before.preferences.max_run)
+          invariant covers_run(before.spot_after(route[..at]), heard)
+
+          prove route[..at + 1][..at] == route[..at] and route[at] == step.position
+          proof run_goes_on(
+            before.spot_after(route[..at]),
+            heard,
+            step.position,
+            before.preferences.max_run,
+          )
+          heard.push(step.position)
+        }
+
+        prove route[..steps.size] == route
       }
     }
   }
@@ -97,6 +123,20 @@ spec fn is_run(positions: [Size], start: Int, end: Int) -> Bool {
   0 <= start
     and end <= positions.size
     and every at in start + 1..end { positions[at] == positions[at - 1] + 1 }
+}
+
+spec fn covers_run(spot: Spot, heard: [Size]) -> Bool {
+  (if heard.last() is some(last) { spot.run_length > 0 and spot.run_end == last + 1 })
+    and every start in 0..heard.size {
+      if is_run(heard, start, heard.size) { heard.size - start <= spot.run_length }
+    }
+}
+
+proof fn run_goes_on(spot: Spot, heard: [Size], position: Size, limit: Int) {
+  require spot.run_length >= 0, covers_run(spot, heard), has_no_run_over(heard, limit)
+  require spot.after(position).run_length <= limit
+  claim covers_run(spot.after(position), heard + [position])
+  claim has_no_run_over(heard + [position], limit)
 }
 
 spec fn has_no_run_over(positions: [Size], limit: Int) -> Bool {
