@@ -17,7 +17,7 @@ import ./bans { Bans }
 import ./loops { find_loop }
 import ./oracle { Oracle, have_same_context }
 import ./position_set { PositionSet }
-import ./routes { Chart, RouteCosts, Run, best_is_least, best_via_is_a_step, best_at_end }
+import ./routes { Chart, RouteCosts, Run, best_is_least, best_at_end }
 import ./ruts { RutDetector }
 import ./sliding_min { Cost, impossible }
 import ./traps {

@@ -182,8 +182,6 @@ pub fn Oracle.context_groups(self, length: Size) -> List<Size> {
     // A group takes the number of its first place, so each is only searched for once.
     if groups[place] < place { continue }
     matches = @places_like(place, length)
-    prove firsts[place] == place
-    prove every other in 0..firsts.size { matches.has(other) == (firsts[other] == place) }
     spec before = groups
     for at, other in matches {
       invariant groups.size == before.size and every each in 0..groups.size {

@@ -36,8 +36,11 @@ pub fn Improviser.plan(
   var rng = random.new(random_number)
   for at in 0..guides.size {
     invariant steps.size == at and start.has_same_setup(self) and (at > 0 or identical(self, start))
-    invariant start.are_true_steps(steps) and start.leads_by(route_of(steps), self)
-    invariant start.is_on_course(tables.chart, route_of(steps))
+
+    // The steps so far were really played, and are the start of a best route.
+    invariant start.are_true_steps(steps)
+      and start.leads_by(route_of(steps), self)
+      and start.is_on_course(tables.chart, route_of(steps))
 
     // Only the first step can be none, since each one is part of a whole route.
     proof dead_end_means_no_route(start, tables.chart, ending, route_of(steps))

@@ -53,8 +53,6 @@ pub fn perform(edit player: Improviser<Text, Int>, events: [Event]) -> List<Size
           )
           heard.push(step.position)
         }
-
-        prove route[..steps.size] == route
       }
     }
   }

@@ -127,13 +127,6 @@ fn Chart.price_landings(self, step: Size, edit runs: [SlidingMin]) -> List<Cost>
 
   var costs = List<Cost>.filled(@labels.size, impossible)
   for position in 0..@labels.size {
-    invariant costs.size == @labels.size
-    invariant every done in 0..position {
-      @holds_copies(runs[done], step, done) and costs[done] == @best_landing(step, done)
-    }
-
-    invariant every place in position..runs.size { @holds_runs(runs[place], step + 1, place + 1) }
-
     costs[position] = @extend_run(step, position, edit runs[position])
   }
 
@@ -173,7 +166,6 @@ fn Chart.price_leaps(self, landings: [Cost], step: ProofOnly<Int>) -> List<Cost>
 
   var anywhere = BestTwo {}, by_group = List.filled(@groups.size, BestTwo {})
   for position, cost in landings {
-    invariant by_group.size == @groups.size
     invariant anywhere.is_before(position) and every two in by_group { two.is_before(position) }
     invariant every place in 0..@groups.size {
       @best_leap(step, place, position) == min(
@@ -214,14 +206,14 @@ fn BestTwo.least_except(self, position: Int) -> Cost {
   if position == @position { @second } else { @best }
 }
 
-pub fn Chart.item_cost(self, step: Int, position: Int) -> Cost {
+fn Chart.item_cost(self, step: Int, position: Int) -> Cost {
   require 0 <= step < @guides.size, 0 <= position < @labels.size
 
   if @is_banned[position] { return impossible }
   if @guides[step] is none or @labels[position] == @guides[step] { 0 } else { @miss_cost }
 }
 
-pub fn Chart.seam_cost(self, place: Int, position: Int) -> Cost {
+fn Chart.seam_cost(self, place: Int, position: Int) -> Cost {
   require 0 <= place < @groups.size, 0 <= position < @groups.size
 
   if @groups[place] == @groups[position] { 0 } else { @break_cost }

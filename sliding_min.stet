@@ -51,22 +51,12 @@ pub fn SlidingMin.push(edit self, step: Size, cost: Cost) {
 
   base = cost - @charged
   spec before = @entries
-  while @entries.first() is some(next) and next.base >= base {
-    invariant @entries.size <= before.size
-    invariant every at in 0..@entries.size {
-      @entries[at] == before[at + before.size - @entries.size]
-    }
-
-    invariant every at in 0..before.size - @entries.size { before[at].base >= base }
-
-    @entries.pop_front()
-  }
+  while @entries.first() is some(next) and next.base >= base { @entries.pop_front() }
 
   spec dropped = before.size - @entries.size
   @entries.push_front(Entry { step, base })
   prove @entries[0] == Entry { step, base }
   prove every at in 1..@entries.size { @entries[at] == before[at + dropped - 1] }
-  prove every at in dropped..before.size { @entries.has(before[at]) }
 }
 
 pub fn SlidingMin.drop_after(edit self, step: Int) {

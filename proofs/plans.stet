@@ -168,13 +168,6 @@ proof fn route_grows<Item: Copy + Owned, K: Key + Copy + Owned, Label: Equal + C
       and position < player.items.size
       and not player.is_banned(position)
       and next.run_length <= player.preferences.max_run)
-
-  prove longer[..route.size] == route
-    and longer[..route.size + 1] == longer
-    and longer[route.size] == position
-  prove every at in 0..route.size {
-    longer[..at + 1] == route[..at + 1] and longer[at] == route[at]
-  }
 }
 
 proof fn cost_grows<Item: Copy + Owned, K: Key + Copy + Owned, Label: Equal + Copy + Owned>(
@@ -194,14 +187,6 @@ proof fn cost_grows<Item: Copy + Owned, K: Key + Copy + Owned, Label: Equal + Co
     chart.best_via(route.size, spot, position)
       == min(cost + chart.best_from(route.size + 1, spot.after(position)), impossible)
   }
-
-  prove (route + [position])[..route.size] == route
-  best_via_is_a_step(chart, route.size, spot, position)
-  prove player.breaks_in(route + [position]) * chart.break_cost
-    == player.breaks_in(route) * chart.break_cost + chart.seam_cost(spot.place, position)
-  prove player.misses_in(route + [position], chart.guides) * chart.miss_cost
-    == player.misses_in(route, chart.guides) * chart.miss_cost
-      + chart.item_cost(route.size, position)
 }
 
 // No route costs less than the tables say for its first step.
@@ -219,9 +204,7 @@ proof fn no_route_is_cheaper<Item: Copy + Owned, K: Key + Copy + Owned, Label: E
 
   spec before = route[..route.size - 1]
   spec last = route[route.size - 1]
-  prove before + [last] == route
   route_grows(player, before, last)
-  cost_grows(player, chart, ending, before, last)
   if route.size > 1 {
     no_route_is_cheaper(player, chart, ending, before)
     best_is_least(chart, before.size, player.spot_after(before))
@@ -284,17 +267,8 @@ proof fn step_keeps_course<Item: Copy + Owned, K: Key + Copy + Owned, Label: Equ
   claim player.is_on_course(chart, route + [position])
 
   spec spot = player.spot_after(route)
-  prove chart.best_via(route.size, spot, position) < impossible
-  prove position < player.items.size and not player.is_banned(position)
-  prove spot.after(position).run_length <= player.preferences.max_run
-  route_grows(player, route, position)
   cost_grows(player, chart, ending, route, position)
-  if route.size > 0 {
-    best_is_least(chart, route.size, spot)
-    prove chart.best_via(route.size, spot, position) == chart.best_from(route.size, spot)
-  } else {
-    prove player.cost_of(chart, route) == 0
-  }
+  if route.size > 0 { best_is_least(chart, route.size, spot) }
 }
 
 proof fn cheaper_is_better<Item: Copy + Owned, K: Key + Copy + Owned, Label: Equal + Copy + Owned>(
@@ -329,7 +303,6 @@ proof fn whole_course_is_best<Item: Copy + Owned, K: Key + Copy + Owned, Label: 
 
   best_at_end(chart, player.spot_after(route))
   spec cost = chart.best_via(0, player.spot(), route[0])
-  prove cost == player.cost_of(chart, route)
   prove every other: List<Size> {
     if player.is_route(other, route.size, ending) {
       other[0] < player.items.size
@@ -341,11 +314,5 @@ proof fn whole_course_is_best<Item: Copy + Owned, K: Key + Copy + Owned, Label: 
   } by {
     whole_route_costs(player, chart, ending, other)
     cheaper_is_better(player, chart, ending, route, other)
-  }
-
-  prove every exit: Exit {
-    if player.starts_best(chart, route[0], exit) {
-      player.is_best(route, chart.guides, ending, exit)
-    }
   }
 }

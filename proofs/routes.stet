@@ -47,33 +47,6 @@ pub spec fn Chart.is_cheapest(self, step: Int, spot: Spot, position: Int) -> Boo
   cost < impossible and every other in 0..@labels.size { cost <= @best_via(step, spot, other) }
 }
 
-proof fn best_leap_is_least<Label: Equal + Copy + Owned>(
-  chart: Chart<Label>,
-  step: Int,
-  spot: Spot,
-  count: Int,
-) {
-  require 0 <= step < chart.guides.size, 0 <= count <= chart.labels.size
-  require 0 <= spot.place <= chart.labels.size, spot.place == spot.run_end
-
-  spec best = chart.best_leap(step, spot.place, count)
-  claim every position in 0..count {
-    position == spot.place or best <= chart.best_via(step, spot, position)
-  }
-
-  claim best == impossible
-    or any position in 0..count { best == chart.best_via(step, spot, position) }
-
-  decreases count
-
-  if count > 0 {
-    best_leap_is_least(chart, step, spot, count - 1)
-    prove count - 1 == spot.place
-      or best
-        == min(chart.best_leap(step, spot.place, count - 1), chart.best_via(step, spot, count - 1))
-  }
-}
-
 pub proof fn best_is_least<Label: Equal + Copy + Owned>(
   chart: Chart<Label>,
   step: Int,
@@ -86,31 +59,6 @@ pub proof fn best_is_least<Label: Equal + Copy + Owned>(
   claim every position in 0..chart.labels.size { best <= chart.best_via(step, spot, position) }
   claim best == impossible
     or any position in 0..chart.labels.size { best == chart.best_via(step, spot, position) }
-
-  best_leap_is_least(chart, step, spot, chart.labels.size)
-  prove best == min(
-    chart.best_leap(step, spot.place, chart.labels.size),
-    chart.best_via(step, spot, spot.place),
-  )
-}
-
-pub proof fn best_via_is_a_step<Label: Equal + Copy + Owned>(
-  chart: Chart<Label>,
-  step: Int,
-  spot: Spot,
-  position: Int,
-) {
-  require 0 <= step < chart.guides.size
-  require 0 <= spot.place <= chart.labels.size, 0 <= position < chart.labels.size
-
-  spec cost = chart.seam_cost(spot.place, position) + chart.item_cost(step, position)
-  spec next = spot.after(position)
-  claim chart.best_via(step, spot, position)
-    == if next.run_length > chart.max_run {
-      impossible
-    } else {
-      min(cost + chart.best_from(step + 1, next), impossible)
-    }
 }
 
 pub proof fn best_at_end<Label: Equal + Copy + Owned>(chart: Chart<Label>, spot: Spot) {

@@ -210,24 +210,10 @@ spec fn first_matches<K: Exact + Equal>(keys: [K], length: Int) -> [Int] {
   range_list(0, keys.size + 1).map(place => first_match(keys, place, length, 0))
 }
 
-proof fn matches_chain<K: Exact + Equal>(keys: [K], a: Int, b: Int, c: Int, length: Int) {
-  claim if have_same_context(keys, a, b, length) {
-    have_same_context(keys, b, a, length)
-      and have_same_context(keys, a, c, length) == have_same_context(keys, b, c, length)
-  }
-}
-
 proof fn matches_share_first<K: Exact + Equal>(keys: [K], a: Int, b: Int, length: Int) {
   require a >= 0, b >= 0
   claim (first_match(keys, a, length, 0) == first_match(keys, b, length, 0))
     == (a == b or have_same_context(keys, a, b, length))
-
-  spec first_a = first_match(keys, a, length, 0)
-  spec first_b = first_match(keys, b, length, 0)
-  matches_chain(keys, a, b, first_a, length)
-  matches_chain(keys, a, b, first_b, length)
-  matches_chain(keys, a, first_a, b, length)
-  matches_chain(keys, b, first_b, a, length)
 }
 
 proof fn first_matches_are_groups<K: Exact + Equal>(keys: [K], length: Int) {
@@ -243,7 +229,5 @@ proof fn first_matches_are_groups<K: Exact + Equal>(keys: [K], length: Int) {
 
   claim every place in 0..firsts.size {
     0 <= firsts[place] <= place and firsts[firsts[place]] == firsts[place]
-  } by {
-    matches_share_first(keys, place, first_match(keys, place, length, 0), length)
   }
 }
