@@ -33,6 +33,7 @@ An `Improviser<Item, Key, Label>` takes your own types, and `Label` is Text if y
 |-|-|
 | `learn(item, key)`, `learn(item, key, label)` | Adds an item to the end of the source. A label might be a chord or a mood. |
 | `next(number)`, `next(number, guide: label)` | Plays one item, given a random u64. The same calls give the same steps. It returns none if nothing may be played. |
+| `plan(number, guides)`, `plan(number, guides, ending: key)` | Plays a step for each guide, by the best route through them all. See [Planning ahead](#planning-ahead). |
 | `ban(start, end)`, `unban(start, end)` | Bans or allows the positions from `start` up to but not including `end`, learned yet or not. `start` can't be after `end`. |
 | `restart()` | Begins a new phrase. Like the first, it carries on from the end of the source, so use it to answer what was just fed in. |
 | `items`, `labels`, `is_banned(position)` | Read back what you gave it. |
@@ -42,6 +43,31 @@ A step has the `item`, its `label`, its source `position`, the position that cop
 - `:copy` is the next item in the source.
 - `:jump` lands where the `min_context` keys before `position` match those before `from`.
 - `:break` is any other jump. You may want to hide its seam with a pause or a fade.
+
+## Planning ahead
+
+If you know the coming chords, plan over them, so that the walk only jumps to places from which it can follow them. Give a label or none for each step, and if you like, the key that the last item must have.
+
+```stet
+import local/improvise { Improviser, Preferences }
+
+fn main() {
+  var player = Improviser<Text, Text>.new(Preferences { min_context: 1 })
+  for note in "a b c a d e a".words() {
+    player.learn(note, note, if note == "e" { "F" } else { "C" })
+  }
+
+  // This plays d e a b. Single steps might start with b, and miss the F.
+  steps = player.plan(7, ["C", "F", "C", none], ending: "b") else return
+  for step in steps { Console.print("{step.item}, by a {step.move.name}") }
+}
+```
+
+A *route* is any series of that many positions that keeps the bans and the run limit, and has the ending. A *miss* is a step whose item lacks its guiding label. Under `:prefer`, a plan plays a route with the fewest breaks, and among those the fewest misses. Under `:insist`, the misses come first. If there's no route, it returns none and changes nothing. An empty list gives no steps.
+
+It still improvises. Each step is chosen among the positions from which a best route can be finished. In a rut it avoids repeats if it can, then it puts off a break if it can, and then continuity and recency weigh what's left.
+
+Planned steps count as played, so mix plans freely with the other calls. If patience would make a single step with the first guide leave a rut or a trap, only the routes that start by leaving it count, unless there are none. Otherwise patience never costs a plan a break or a miss, so a long plan may overstay in a trap.
 
 ## Preferences
 
@@ -58,7 +84,7 @@ You can change `player.preferences` between any two steps.
 
 A repeat is a step that replays a position heard within the last `patience` steps, or that goes round a *closed loop*. That's a passage of up to `patience` keys, such as a held last note, which copies and jumps can only play over and over. However many times the source has it, the walk leaves within twice its patience.
 
-A *trap* is a part of the source that copies and jumps lead all round and never out of, such as a last chorus in a new key, while more than `patience` unbanned items lie outside it. It can be of any length, and a ban can close one too. The walk enjoys a trap for at least as many steps as it has positions, unless something else takes it out, and then leaves by a break. With no guide, it plays at most 3 × (size + `patience`) steps in a row there, counted from the last change to the source, the bans or the preferences.
+A *trap* is a part of the source that copies and jumps lead all round and never out of, such as a last chorus in a new key, while more than `patience` unbanned items lie outside it. It can be of any length, and a ban can close one too. The walk enjoys a trap for at least as many steps as it has positions, unless something else takes it out, and then leaves by a break. With no guide, it plays at most 3 × (size + `patience`) single steps in a row there, counted from the last change to the source, the bans or the preferences.
 
 ## How it works, and how fast
 
@@ -66,24 +92,28 @@ The index is a factor oracle, built one item at a time in linear space. It keeps
 
 A step costs at worst a few passes over the source, and a single `learn` at worst one, as when it ends a very long held note. In bench/main.stet, with 10,000 items, steps took under 0.1 ms on average. With a million, learning them all took under a second and about 230 MB, and the slowest step took about 75 ms. The walk looks for a larger trap less often, so looking adds little to ordinary play, and finding one of a million positions took about 25 ms. A break out of one costs a pass, like any other.
 
+A plan's time and memory grow in proportion to its length times the source's size, whatever the keys and the run limit. Planning 96 steps from 10,000 items took 30 to 40 ms and about 20 MB. The slowest that was found, with Text labels, one key throughout and a patience of 1, took 100 to 140 ms. From a million items, 96 steps took 5 to 8 s and 2 GB.
+
 Adding very many separate bans out of order is slow, since each one moves all those after it: 100,000 in reverse take seconds. Add them in order of position if you can.
 
 ## What's proved
 
 - A step is marked as a jump exactly when it leaves the source's order and the preceding keys match, and any other such step is marked as a break. This doesn't rest on the oracle, since the keys are compared on every jump.
-- There's no needless break. A break always does something that each possible copy or jump wouldn't: it leaves a rut, or it has the guiding label under `:insist`, or it leaves a trap. That has to be a trap at that moment, where the walk has just played more than its size in steps. Under `:prefer`, a guided step only breaks if the same step with no guide would too.
-- With patience and no guide, the walk plays at most 3 × (size + `patience`) steps in a row in any trap, while the source, bans and preferences stay the same. That holds whatever was played before, and across restarts.
+- A single step makes no needless break. Its break always does something that each possible copy or jump wouldn't: it leaves a rut, or it has the guiding label under `:insist`, or it leaves a trap. That has to be a trap at that moment, where the walk has just played more than its size in steps. Under `:prefer`, a guided step only breaks if the same step with no guide would too.
+- With patience and no guide, the walk plays at most 3 × (size + `patience`) single steps in a row in any trap, while the source, bans and preferences stay the same. That holds whatever was played before, and across restarts.
 - The oracle finds every matching place, each once, and no other, in a source of any size.
-- If the guiding label may be played, the step has it, unless it's only preferred and a copy or jump avoids the break that it would take.
-- With no guide, a rut is left at the next step, if anything may be played that isn't a repeat. With one, a way out is only passed over because of the label, as NOTES.md describes. Repeats are counted by the positions that were really played, and by the closed loop that was last found.
+- If the guiding label may be played, a single step has it, unless it's only preferred and a copy or jump avoids the break that it would take.
+- With no guide, a rut is left at the next single step, if anything may be played that isn't a repeat. With one, a way out is only passed over because of the label, as NOTES.md describes. Repeats are counted by the positions that were really played, and by the closed loop that was last found.
 - A passage is only taken for a closed loop if, at that moment, no copy or jump leaves it or has a choice of key.
-- No run is longer than `max_run`, whatever is learned or banned meanwhile, and even across a restart.
+- No run is longer than `max_run`, whatever is learned or banned meanwhile, and even across restarts, plans and single steps.
 - A banned position is never played, and `ban` and `unban` change exactly their range.
 - A step's item and label are the ones that were learned at its position.
 - `next` returns none only if every position is banned or would make the run too long.
-- `learn` and `next` always end, and no index is out of range.
+- A plan is a route of the length and ending that you asked for, and no route that counts does better. It returns none only if there's no route at all. Then, or with an empty list, nothing changes.
+- Routes only stop counting because a single step would have to leave a rut, or because the walk has just played a real trap's size plus twice the patience there. A plan does start by leaving such a rut if any route does. With no first guide, the same goes for a trap that a single step would break out of, though the rut comes first.
+- `learn`, `next` and `plan` always end, and no index is out of range.
 
-The claims are in improvise.stet, oracle.stet, ruts.stet, loops.stet, traps.stet, bans.stet and proved.stet, and the reasoning about the oracle and traps is in proofs/.
+The claims are in improvise.stet, plans.stet, routes.stet, sliding_min.stet, oracle.stet, ruts.stet, loops.stet, traps.stet, bans.stet and proved.stet, and the reasoning about the oracle, traps and plans is in proofs/.
 
 ### Where the proofs stop
 
@@ -96,12 +126,14 @@ The claims are in improvise.stet, oracle.stet, ruts.stet, loops.stet, traps.stet
 - That continuity and recency set the odds as described, and that the same numbers give the same steps.
 - That closed loops are found, and so left in time.
 - Which guiding labels hold the walk in a trap, and that the others let it out.
+- Whether a plan has to leave a trap, if it has a first guide or follows a restart.
+- How a plan chooses among its best routes, and that its steps count toward ruts and toward noticing loops and traps.
 - That the oracle takes linear space, on sources of up to 50,000 items.
 
-tests/sessions.tests also judges every step of random sessions by brute force, ruts and traps included, and the two scripts in test/ play from a million items. The times above are only measured, by the benchmark.
+tests/sessions.tests also judges every step of random sessions by brute force, ruts, traps and plans included, and the scripts in test/ play and plan from a million items. One holds a plan of 96 steps from 10,000 items to a quarter of a second. The other times above are only measured.
 
 ### Checked at run time
 
 - The ranges of preferences and bans, where your own code doesn't prove them.
-- That a choice by recency picks something. The newest place has a weight of 1, so it always should, and `next` panics if not.
-- That counts, such as that of the steps played, don't overflow.
+- That a choice by recency picks something. The newest place has a weight of 1, so it always should, and the call panics if not.
+- That counts, such as that of the steps played, don't overflow. A plan's costs would at over a billion steps, so `plan` panics there.
