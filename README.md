@@ -92,7 +92,7 @@ The index is a factor oracle, built one item at a time in linear space. It keeps
 
 A step costs at worst a few passes over the source, and a single `learn` at worst one, as when it ends a very long held note. In bench/main.stet, with 10,000 items, steps took under 0.1 ms on average. With a million, learning them all took under a second and about 230 MB, and the slowest step took about 75 ms. The walk looks for a larger trap less often, so looking adds little to ordinary play, and finding one of a million positions took about 25 ms. A break out of one costs a pass, like any other.
 
-A plan's time and memory grow in proportion to its length times the source's size, whatever the keys and the run limit. Planning 96 steps from 10,000 items took 30 to 40 ms and about 20 MB. The slowest that was found, with Text labels, one key throughout and a patience of 1, took 100 to 140 ms. From a million items, 96 steps took 5 to 8 s and 2 GB.
+A plan's time and memory grow in proportion to its length times the source's size, whatever the keys and the run limit. Planning 96 steps from 10,000 items took 20 to 40 ms and about 20 MB. The slowest that was found, with Text labels, one key throughout and a patience of 1, took 100 to 140 ms. From a million items, 96 steps took 4 to 8 s and 2 GB.
 
 Adding very many separate bans out of order is slow, since each one moves all those after it: 100,000 in reverse take seconds. Add them in order of position if you can.
 
