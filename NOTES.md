@@ -1,18 +1,20 @@
 # Notes
 
 ## Open questions
-- **Must a plan leave a trap that the walk isn't tired of yet?** A single step may be bound to leave one early, for a label that's insisted on or by the jump after a restart. I took "would have to leave" to be about patience, so a plan's first step is only held to it once the walk's time in the trap is up, and the guide doesn't hold it there. The other reading would bind the first step in those cases too, which could cost a break or a miss.
+- **May a quote play a banned item, or run past `max_run`?** The ticket only gives none for a passage that isn't all learned, but it doesn't lift rules 3 and 4. I kept them, so such a quote gives none too, and changes nothing. That means that a theme of over 16 items is refused until `max_run` is raised from its default. The other reading would let a quote outrank both, and make those rules about single and planned steps alone.
 
 ## Rules that must always hold
 1. An ordinary jump is seamless: the keys before the place that it leaves and before the place where it lands are the same, for the length that I asked for.
-2. Any other jump, such as one out of a trap, is marked as a break, and while there's a seamless way to go on, a single step only makes a break that my preferences call for: to have a label that I insist on, to leave a rut that no seamless step leaves, or to leave a real trap where I've already heard its size in steps. A plan only makes the breaks of a best route.
+2. Any other jump, such as one out of a trap, is marked as a break, and while there's a seamless way to go on, a single step only makes a break that my preferences call for: to have a label that I insist on, to leave a rut that no seamless step leaves, or to leave a real trap where I've already heard its size in steps. A plan only makes the breaks of a best route, and a quote only the one that reaches its start.
 3. I never hear more of the source in a row than my limit.
 4. Nothing in a range that I banned is played.
 5. Each item is the one that I fed in at the position that comes with it.
 6. It keeps playing for as long as there's anything that these rules allow.
-7. With patience and no guide, no trap holds the walk for more than 3 × (its size + `patience`) single steps in a row, while the source, the bans and the preferences stay the same. A plan that's under way may overstay that.
+7. With patience and no guide, no trap holds the walk for more than 3 × (its size + `patience`) single steps in a row, while the source, the bans and the preferences stay the same. A plan that's under way may overstay that, and so may a quote.
 8. A plan is a best route: none that counts does better, and I only get none when there's no route at all.
-9. Rules 1 to 5 hold for planned steps as for single ones, even across plans and single steps.
+9. Rules 1 to 5 hold for planned and quoted steps as for single ones, even across plans, quotes and single steps.
+10. A quote plays exactly the passage that I asked for, in order, or else plays nothing and changes nothing.
+11. Each quoted step has its own item, and says truly how it was reached.
 
 ## Other rules
 - Recency favors what was learned lately, whatever was played lately.
@@ -38,5 +40,7 @@
 - A restart only moves the walk to the end of the source. If the new phrase begins with the item after the last one played, that's still the same run.
 - Nothing that was learned is ever forgotten.
 - If a plan has to leave both a rut and a trap, and no route's first step leaves both, it leaves the rut if it can, and otherwise the trap.
+- A plan needn't leave a trap that the walk isn't tired of yet, even if a single step would, for a label that's insisted on or by the jump after a restart. Nor need it leave one where its first guide holds the walk.
 - A plan's first step out of a rut or a trap may lead straight back in, if that's the best route.
 - A plan's ending outranks its guides and patience, and is worth any break that it takes.
+- A quote that starts with the item after the last one played carries on that run, even after a restart. So the same passage may be refused at one moment and played at another.
