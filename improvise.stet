@@ -10,7 +10,7 @@ pub module
 // A panic would stop the host's performance, so every index is proved.
 must only panic explicitly
 
-part plans, proofs/plans, proofs/stays
+part plans, quotes, proofs/plans, proofs/stays
 
 import random
 import ./bans { Bans }
