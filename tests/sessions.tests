@@ -24,6 +24,8 @@ data Judge {
   // And for the plans that had to leave a rut or a trap.
   planned_rut_exits: Int = 0,
   planned_trap_exits: Int = 0,
+  // And for the moves that quotes began with, where none is a refusal.
+  quote_starts: Set<Move?> = Set(),
 }
 
 fn Judge.place(self) -> Int {
@@ -101,7 +103,7 @@ fn Judge.heard_lately(self, preferences: Preferences) -> Set<Int> {
   Set.of(@heard.last_items(patience)).union(@closed_loop)
 }
 
-// Checks what single and planned steps have in common, and counts the step as played.
+// Checks what all steps have in common, and counts the step as played.
 fn Judge.record(edit self, step: Step<Text, Int>, choices: [Int], preferences: Preferences) {
   expect @allowed(preferences).has(step.position)
   expect step.item == @source[step.position].item and step.label == @source[step.position].label
@@ -259,6 +261,34 @@ fn plan_at_random(edit player: Player, edit judge: Judge, edit rng: random.Rng) 
   plan(edit player, edit judge, rng.next(), guides, ending)
 }
 
+// Says whether the positions could be played one after another.
+fn Judge.allows_passage(self, start: Int, end: Int, preferences: Preferences) -> Bool {
+  var tried = copy self
+  for position in start..end {
+    if not tried.allowed(preferences).has(position) { return false }
+    tried.heard.push(position)
+  }
+
+  true
+}
+
+// A quote often starts where the last run ended, or goes back over what was just played.
+fn quote_at_random(edit player: Player, edit judge: Judge, edit rng: random.Rng) {
+  start = if judge.heard.last() is some(last) and rng.chance(0.7) {
+    max(last + 1 - rng.below(4), 0)
+  } else {
+    rng.below(judge.source.size + 2)
+  }
+
+  end = start + rng.below(7)
+  played = player.quote(start, end)
+  expect (played is not none) == judge.allows_passage(start, end, player.preferences)
+  if start < end { judge.quote_starts.add(played.map(steps => steps[0].move)) }
+  steps = played else return
+  expect steps.size == end - start
+  for at, step in steps { judge.record(step, [start + at], player.preferences) }
+}
+
 fn learn(edit player: Player, edit judge: Judge, key: Int, label: Int?) {
   entry = Entry { item: "item {judge.source.size}", key, label }
   player.learn(entry.item, entry.key, entry.label)
@@ -291,7 +321,7 @@ fn random_label(edit rng: random.Rng) -> Int? {
   if rng.chance(0.5) { rng.below(3) } else { none }
 }
 
-fn run_busy_session(seed: u64, has_plans: Bool = false) {
+fn run_busy_session(seed: u64, has_plans: Bool = false, has_quotes: Bool = false) {
   var rng = random.new(seed), judge = Judge {}
   var player = Player.new(random_preferences(edit rng))
   key_count = rng.between(1, 5)
@@ -322,6 +352,7 @@ fn run_busy_session(seed: u64, has_plans: Bool = false) {
       14..=23 if has_plans and judge.source.size <= 25 => {
         plan_at_random(edit player, edit judge, edit rng)
       }
+      24..=31 if has_quotes => quote_at_random(edit player, edit judge, edit rng)
       else => play(edit player, edit judge, rng.next(), random_label(edit rng))
     }
   }
@@ -335,9 +366,18 @@ test "every plan is a best route, among single steps and changes" (seed: u64) {
   run_busy_session(seed, has_plans: true)
 }
 
+test "every quote is played whole or not at all, among steps, plans and changes" (seed: u64) {
+  run_busy_session(seed, has_plans: true, has_quotes: true)
+}
+
 // A busy session seldom stays in one place for long enough to run out of patience. So this one's
 // source ends in a loop, and nothing changes but the guide.
-fn run_quiet_session(seed: u64, patience: Positive, has_plans: Bool = false) -> Judge {
+fn run_quiet_session(
+  seed: u64,
+  patience: Positive,
+  has_plans: Bool = false,
+  has_quotes: Bool = false,
+) -> Judge {
   var rng = random.new(seed), judge = Judge {}
   var player = Player.new(Preferences { ..random_preferences(edit rng), patience })
   if rng.chance(0.7) { player.preferences.max_run = 16 }
@@ -355,6 +395,7 @@ fn run_quiet_session(seed: u64, patience: Positive, has_plans: Bool = false) -> 
   var guide: Int? = none
   for _ in 0..300 {
     if has_plans and rng.chance(0.1) { plan_at_random(edit player, edit judge, edit rng) }
+    if has_quotes and rng.chance(0.2) { quote_at_random(edit player, edit judge, edit rng) }
     if rng.chance(0.2) { guide = random_label(edit rng) }
     play(edit player, edit judge, rng.next(), guide)
   }
@@ -378,7 +419,7 @@ test "ruts are met, and judged, with the default patience and with little" {
 
 // This source ends in keys of its own, with enough variety to keep the walk out of ruts. The
 // changes are rare, so that a trap has often been noticed by the time that one opens it.
-fn run_trapped_session(seed: u64, has_plans: Bool = false) -> Judge {
+fn run_trapped_session(seed: u64, has_plans: Bool = false, has_quotes: Bool = false) -> Judge {
   var rng = random.new(seed), judge = Judge {}
   var player = Player.new(Preferences {
     ..random_preferences(edit rng),
@@ -420,6 +461,7 @@ fn run_trapped_session(seed: u64, has_plans: Bool = false) -> Judge {
         guides = [guide] + List<Int?>.filled(rng.below(12), none)
         plan(edit player, edit judge, rng.next(), guides, none)
       }
+      70..=109 if has_quotes => quote_at_random(edit player, edit judge, edit rng)
       else => play(edit player, edit judge, rng.next(), guide)
     }
   }
@@ -449,6 +491,19 @@ test "plans that have to leave a rut or a trap are met, and judged" {
   expect judges.sum(judge => judge.planned_trap_exits) >= 10
 }
 
+test "quoted steps count as played in a session that falls into ruts" (seed: u64) {
+  _ = run_quiet_session(seed, 1 + Int(seed % 8), has_quotes: true)
+}
+
+test "quoted steps count as played in a session that falls into traps" (seed: u64) {
+  _ = run_trapped_session(seed, has_plans: seed % 2 == 0, has_quotes: true)
+}
+
+test "quotes that begin with each move, and ones that are refused, are met and judged" {
+  judge = run_trapped_session(1, has_quotes: true)
+  expect judge.quote_starts == Set<Move?>.of([none, :copy, :jump, :break])
+}
+
 test "every step keeps the rules with each preference at the ends of its range" {
   var rng = random.new(1), judge = Judge {}
   var player = Player.new(Preferences {
@@ -470,4 +525,5 @@ test "every step keeps the rules with each preference at the ends of its range" 
   }
 
   for _ in 0..10 { plan_at_random(edit player, edit judge, edit rng) }
+  for _ in 0..10 { quote_at_random(edit player, edit judge, edit rng) }
 }

@@ -266,6 +266,24 @@ test "after a restart, a plan only has to leave a trap if every single step woul
   }
 }
 
+// The trap is noticed at step 128, in the middle of a quote, and its time is up after 182.
+test "quotes may overstay in a trap, and their steps count toward leaving" {
+  var player = song(chorus())
+  player.preferences.max_run = 40
+  count = each(4, 5, 20)
+  for _ in 0..count {
+    expect player.quote(240, 280) is some(steps) and steps.size == 40 and has_no_break(steps)
+  }
+
+  expect breaks_to_below(play(edit player, 1, 1), 202) == (count > 4)
+}
+
+test "a quote from outside a trap starts the count again" {
+  var player = tired_of_chorus()
+  expect player.quote(200, 204) is some(steps) and steps[0].move == :break
+  expect has_no_break(play(edit player, 118, 1))
+}
+
 // A motif, several times over with a few slips. Its keys may or may not be in other sections too.
 fn random_section(edit rng: random.Rng) -> List<Int> {
   lowest = 10 * rng.below(5)
