@@ -1,5 +1,5 @@
-// Times learning, playing and planning, on ordinary sources and on the ones that are hardest for
-// the package.
+// Times learning, playing, quoting and planning, on ordinary sources and on the ones that are
+// hardest for the package.
 import improvise { Improviser, Positive, Preferences }
 import random
 
@@ -29,6 +29,16 @@ fn time_steps(
   }
 
   "mean {total.micros() / step_count} us, slowest {slowest.micros()} us"
+}
+
+// As many steps as `time_steps` plays, from between two bans.
+fn time_quotes(edit player: Improviser<Int, Int, Int>) -> Text {
+  start = Clock.monotonic()
+  for _ in 0..50 {
+    _ = player.quote(5100, 5110) else panic("the passage may be played")
+  }
+
+  "mean {(Clock.monotonic() - start).micros() / 500} us"
 }
 
 fn time_plans(edit player: Improviser<Int, Int, Int>, edit rng: random.Rng) {
@@ -68,6 +78,7 @@ fn main() {
       Console.print("  no guide:       {time_steps(edit player, none)}")
       Console.print("  a known label:  {time_steps(edit player, 1)}")
       Console.print("  an unknown one: {time_steps(edit player, 99)}")
+      Console.print("  a quoted step:  {time_quotes(edit player)}")
       time_plans(edit player, edit rng)
     }
 
