@@ -22,6 +22,7 @@ pub fn Bans.next_edge(self, position: Size, end: Size) -> Size {
   require position < end
   claim position < result <= end
   claim every other in position..result { @has(other) == @has(position) }
+  claim result == end or @has(result) != @has(position)
 
   next = @edges.partition_point(edge => edge <= position)
   if next < @edges.size { min(@edges[next], end) } else { end }

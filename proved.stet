@@ -1,6 +1,6 @@
 // Laws about several steps, as a listener would check them. This file is only here for its proofs.
 import ./improvise {
-  Improviser, Positive, Spot, long_stay_ends, look_comes_in_time, loop_leaves_room, next_look,
+  Improviser, Positive, Spot, Step, long_stay_ends, look_comes_in_time, loop_leaves_room, next_look,
   route_of, traps_are_apart,
 }
 
@@ -11,6 +11,7 @@ pub type Event =
   | restart
   | play(u64, Text?)
   | plan(u64, List<Text?>, Int?)
+  | quote(Size, Size)
 
 // Returns the positions that were played. The claim looks only at those, and not at the player's
 // own count of its run.
@@ -39,25 +40,37 @@ pub fn perform(edit player: Improviser<Text, Int>, events: [Event]) -> List<Size
       :plan(number, guides, ending) => {
         spec before = player
         steps = player.plan(number, guides, ending) else continue
-        spec route = route_of(steps)
-        for at, step in steps {
-          invariant has_no_run_over(heard, before.preferences.max_run)
-          invariant covers_run(before.spot_after(route[..at]), heard)
-
-          prove route[..at + 1][..at] == route[..at] and route[at] == step.position
-          proof run_goes_on(
-            before.spot_after(route[..at]),
-            heard,
-            step.position,
-            before.preferences.max_run,
-          )
-          heard.push(step.position)
-        }
+        hear_route(edit heard, steps, proof_only(before))
+      }
+      :quote(start, end) => {
+        spec before = player
+        steps = player.quote(start, end) else continue
+        hear_route(edit heard, steps, proof_only(before))
       }
     }
   }
 
   heard
+}
+
+fn hear_route(
+  edit heard: List<Size>,
+  steps: [Step<Text>],
+  before: ProofOnly<Improviser<Text, Int>>,
+) {
+  spec route = route_of(steps)
+  spec limit = before.preferences.max_run
+  proved require before.may_follow(route)
+  proved require has_no_run_over(heard, limit) and covers_run(before.spot(), heard)
+  claim has_no_run_over(heard, limit) and covers_run(before.spot_after(route), heard)
+
+  for at, step in steps {
+    invariant has_no_run_over(heard, limit) and covers_run(before.spot_after(route[..at]), heard)
+
+    prove route[..at + 1][..at] == route[..at] and route[at] == step.position
+    proof run_goes_on(before.spot_after(route[..at]), heard, step.position, limit)
+    heard.push(step.position)
+  }
 }
 
 // Asking for a label that's only preferred never causes a break: without the guide there would have

@@ -6,15 +6,41 @@ part of improvise
 // and changes nothing.
 pub fn Improviser.quote(edit self, start: Size, end: Size) -> List<Step<Item, Label>>? {
   require start <= end
+  spec initial = old self
+  claim terminates
+  claim initial.has_same_setup(self)
+  claim if start == end or result is none { identical(self, initial) }
+  claim (result is not none) == every position in start..end { initial.may_reach(start, position) }
+  claim if result is some(steps) {
+    steps.size == end - start and every at, step in steps { step.position == start + at }
+  }
+
+  claim if result is some(steps) {
+    initial.are_true_steps(steps) and initial.leads_by(route_of(steps), self)
+  }
+
+  // Like a plan, it keeps the bans and the run limit.
+  claim if result is some(steps) { initial.may_follow(route_of(steps)) }
 
   var steps = List<Step<Item, Label>>()
   if start == end { return steps }
   if not @can_quote(start, end) { return none }
 
   for position in start..end {
-    // A quote never leaves a trap for patience's sake, but the steps after it may have to.
+    invariant steps.size == position - start and initial.has_same_setup(self)
+    invariant every at, step in steps { step.position == start + at }
+    invariant initial.are_true_steps(steps) and initial.leads_by(route_of(steps), self)
+    invariant initial.may_follow(route_of(steps))
+    invariant @run_length_with(position) == initial.run_length_with(start) + (position - start)
+
+    spec before = self
+
+    // Patience has no say in a quote, but the steps after it may have to leave a trap.
     @look_for_trap()
-    steps.push(@step_to(position))
+    step = @step_to(position)
+    proof step_adds_to_steps(initial, steps, before, step, self)
+    proof route_grows(initial, route_of(steps), position)
+    steps.push(step)
   }
 
   steps
@@ -22,10 +48,18 @@ pub fn Improviser.quote(edit self, start: Size, end: Size) -> List<Step<Item, La
 
 fn Improviser.can_quote(self, start: Size, end: Size) -> Bool {
   require start < end
+  claim result == every position in start..end { @may_reach(start, position) }
 
   run_before = if start == @run.end { @run.length } else { 0 }
   end <= @items.size
     and not @is_banned(start)
     and @bans.next_edge(start, end) == end
     and run_before + (end - start) <= @preferences.max_run
+}
+
+// Says whether this position may be played, after all those from `start` that come before it.
+pub spec fn Improviser.may_reach(self, start: Size, position: Size) -> Bool {
+  position < @items.size
+    and not @is_banned(position)
+    and @run_length_with(start) + (position - start) <= @preferences.max_run
 }
