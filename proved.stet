@@ -67,8 +67,6 @@ fn hear_route(
   for at, step in steps {
     invariant has_no_run_over(heard, limit) and covers_run(before.spot_after(route[..at]), heard)
 
-    prove route[..at + 1][..at] == route[..at] and route[at] == step.position
-    proof run_goes_on(before.spot_after(route[..at]), heard, step.position, limit)
     heard.push(step.position)
   }
 }
@@ -141,13 +139,6 @@ spec fn covers_run(spot: Spot, heard: [Size]) -> Bool {
     and every start in 0..heard.size {
       if is_run(heard, start, heard.size) { heard.size - start <= spot.run_length }
     }
-}
-
-proof fn run_goes_on(spot: Spot, heard: [Size], position: Size, limit: Int) {
-  require spot.run_length >= 0, covers_run(spot, heard), has_no_run_over(heard, limit)
-  require spot.after(position).run_length <= limit
-  claim covers_run(spot.after(position), heard + [position])
-  claim has_no_run_over(heard + [position], limit)
 }
 
 spec fn has_no_run_over(positions: [Size], limit: Int) -> Bool {

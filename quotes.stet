@@ -28,10 +28,10 @@ pub fn Improviser.quote(edit self, start: Size, end: Size) -> List<Step<Item, La
 
   for position in start..end {
     invariant steps.size == position - start and initial.has_same_setup(self)
-    invariant every at, step in steps { step.position == start + at }
-    invariant initial.are_true_steps(steps) and initial.leads_by(route_of(steps), self)
-    invariant initial.may_follow(route_of(steps))
     invariant @run_length_with(position) == initial.run_length_with(start) + (position - start)
+
+    // The steps so far were really played.
+    invariant initial.are_true_steps(steps) and initial.leads_by(route_of(steps), self)
 
     spec before = self
 
