@@ -34,6 +34,7 @@ An `Improviser<Item, Key, Label>` takes your own types, and `Label` is Text if y
 | `learn(item, key)`, `learn(item, key, label)` | Adds an item to the end of the source. A label might be a chord or a mood. |
 | `next(number)`, `next(number, guide: label)` | Plays one item, given a random u64. The same calls give the same steps. It returns none if nothing may be played. |
 | `plan(number, guides)`, `plan(number, guides, ending: key)` | Plays a step for each guide, by the best route through them all. See [Planning ahead](#planning-ahead). |
+| `quote(start, end)` | Plays the positions from `start` up to but not including `end`, or else nothing. `start` can't be after `end`. See [Quoting a passage](#quoting-a-passage). |
 | `ban(start, end)`, `unban(start, end)` | Bans or allows the positions from `start` up to but not including `end`, learned yet or not. `start` can't be after `end`. |
 | `restart()` | Begins a new phrase. Like the first, it carries on from the end of the source, so use it to answer what was just fed in. |
 | `items`, `labels`, `is_banned(position)` | Read back what you gave it. |
@@ -69,6 +70,31 @@ It still improvises. Each step is chosen among the positions from which a best r
 
 Planned steps count as played, so mix plans freely with the other calls. If patience would make a single step with the first guide leave a rut or a trap, only the routes that start by leaving it count, unless there are none. Otherwise patience never costs a plan a break or a miss, so a long plan may overstay in a trap.
 
+## Quoting a passage
+
+Quote a passage to open with the theme, or to bring a phrase of it back. You get a step for each position, and the walk goes on from where the passage ends.
+
+```stet
+import local/improvise { Improviser, Preferences }
+
+fn main() {
+  var player = Improviser<Text, Text>.new(Preferences { min_context: 1 })
+  for note in "a b c a d e a".words() { player.learn(note, note) }
+
+  // This plays b c a, by a jump and two copies.
+  theme = player.quote(1, 4) else return
+  for step in theme { Console.print("{step.item}, by a {step.move.name}") }
+
+  // From there, the walk copies the d or jumps back to the b.
+  onward = player.next(7) else return
+  Console.print("{onward.item}, by a {onward.move.name}")
+}
+```
+
+The first step is a copy, a jump or a break, judged from where the walk is, and the others are copies. Continuity, recency and patience have no say, so a quote may stay in a rut or overstay in a trap. Quoted steps count as played, so mix quotes freely with the other calls.
+
+A quote returns none, and changes nothing, if any of the passage hasn't been learned, is banned, or would make a run longer than `max_run`. That counts the run so far, if the passage starts with the item after the last one played. **To quote more than the default of 16 items, raise `max_run` first.** You can lower it again straight afterward. An empty passage gives no steps, wherever it is.
+
 ## Preferences
 
 You can change `player.preferences` between any two steps.
@@ -94,6 +120,8 @@ A step costs at worst a few passes over the source, and a single `learn` at wors
 
 A plan's time and memory grow in proportion to its length times the source's size, whatever the keys and the run limit. Planning 96 steps from 10,000 items took 20 to 40 ms and about 20 MB. The slowest that was found, with Text labels, one key throughout and a patience of 1, took 100 to 140 ms. From a million items, 96 steps took 4 to 8 s and 2 GB.
 
+A quote costs what that many single copies would, and one that's refused costs next to nothing. Like those, it looks for loops and traps now and then, which is slower where very many places match. From a million items, a quoted step took under 2 ms on average with one key throughout, and 0.01 ms with twelve. Quoting a whole million that seldom match took under half a second.
+
 Adding very many separate bans out of order is slow, since each one moves all those after it: 100,000 in reverse take seconds. Add them in order of position if you can.
 
 ## What's proved
@@ -105,15 +133,16 @@ Adding very many separate bans out of order is slow, since each one moves all th
 - If the guiding label may be played, a single step has it, unless it's only preferred and a copy or jump avoids the break that it would take.
 - With no guide, a rut is left at the next single step, if anything may be played that isn't a repeat. With one, a way out is only passed over because of the label, as NOTES.md describes. Repeats are counted by the positions that were really played, and by the closed loop that was last found.
 - A passage is only taken for a closed loop if, at that moment, no copy or jump leaves it or has a choice of key.
-- No run is longer than `max_run`, whatever is learned or banned meanwhile, and even across restarts, plans and single steps.
+- No run is longer than `max_run`, whatever is learned or banned meanwhile, and even across restarts, plans, quotes and single steps.
 - A banned position is never played, and `ban` and `unban` change exactly their range.
 - A step's item and label are the ones that were learned at its position.
 - `next` returns none only if every position is banned or would make the run too long.
 - A plan is a route of the length and ending that you asked for, and no route that counts does better. It returns none only if there's no route at all. Then, or with an empty list, nothing changes.
 - Routes only stop counting because a single step would have to leave a rut, or because the walk has just played a real trap's size plus twice the patience there. A plan does start by leaving such a rut if any route does. With no first guide, the same goes for a trap that a single step would break out of, though the rut comes first.
-- `learn`, `next` and `plan` always end, and no index is out of range.
+- A quote plays exactly its passage, in order, and the walk goes on from its end. It returns none exactly when a position in it is unlearned, is banned or would make the run too long. Then, or with an empty passage, nothing changes.
+- `learn`, `next`, `plan` and `quote` always end, and no index is out of range.
 
-The claims are in improvise.stet, plans.stet, routes.stet, sliding_min.stet, oracle.stet, ruts.stet, loops.stet, traps.stet, bans.stet and proved.stet, and the reasoning about the oracle, traps and plans is in proofs/.
+The claims are in improvise.stet, plans.stet, quotes.stet, routes.stet, sliding_min.stet, oracle.stet, ruts.stet, loops.stet, traps.stet, bans.stet and proved.stet, and the reasoning about the oracle, traps and plans is in proofs/.
 
 ### Where the proofs stop
 
@@ -128,12 +157,13 @@ The claims are in improvise.stet, plans.stet, routes.stet, sliding_min.stet, ora
 - Which guiding labels hold the walk in a trap, and that the others let it out.
 - Whether a plan has to leave a trap, if it has a first guide or follows a restart.
 - How a plan chooses among its best routes, and that its steps count toward ruts and toward noticing loops and traps.
+- That quoted steps count toward ruts and toward noticing loops and traps.
 - That the oracle takes linear space, on sources of up to 50,000 items.
 
-tests/sessions.tests also judges every step of random sessions by brute force, ruts, traps and plans included, and the scripts in test/ play and plan from a million items. One holds a plan of 96 steps from 10,000 items to a quarter of a second. The other times above are only measured.
+tests/sessions.tests also judges every step of random sessions by brute force, ruts, traps, plans and quotes included, and the scripts in test/ play, plan and quote from a million items. One holds a plan of 96 steps from 10,000 items to a quarter of a second, and another holds 20,000 short quotes from a million to 2 s. The other times above are only measured.
 
 ### Checked at run time
 
-- The ranges of preferences and bans, where your own code doesn't prove them.
+- The ranges of preferences, bans and quotes, where your own code doesn't prove them.
 - That a choice by recency picks something. The newest place has a weight of 1, so it always should, and the call panics if not.
 - That counts, such as that of the steps played, don't overflow. A plan's costs would at over a billion steps, so `plan` panics there.
