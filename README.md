@@ -120,7 +120,7 @@ A step costs at worst a few passes over the source, and a single `learn` at wors
 
 A plan's time and memory grow in proportion to its length times the source's size, whatever the keys and the run limit. Planning 96 steps from 10,000 items took 20 to 40 ms and about 20 MB. The slowest that was found, with Text labels, one key throughout and a patience of 1, took 100 to 140 ms. From a million items, 96 steps took 4 to 8 s and 2 GB.
 
-A quote costs what that many single copies would, and one that's refused costs next to nothing. Like those, it looks for loops and traps now and then, which is slower where very many places match. From a million items, a quoted step took under 2 ms on average with one key throughout, and 0.01 ms with twelve. Quoting a whole million that seldom match took under half a second.
+A quote costs about what that many single copies would, and one that's refused costs next to nothing. Like those, it looks for loops and traps now and then, which is slower where very many places match. From a million items, a quoted step took about 2 ms on average with one key throughout, and 0.01 ms with twelve. Quoting a whole million that seldom match took under half a second.
 
 Adding very many separate bans out of order is slow, since each one moves all those after it: 100,000 in reverse take seconds. Add them in order of position if you can.
 
