@@ -126,38 +126,53 @@ Adding very many separate bans out of order is slow, since each one moves all th
 
 ## What's proved
 
-- A step is marked as a jump exactly when it leaves the source's order and the preceding keys match, and any other such step is marked as a break. This doesn't rest on the oracle, since the keys are compared on every jump.
-- A single step makes no needless break. Its break always does something that each possible copy or jump wouldn't: it leaves a rut, or it has the guiding label under `:insist`, or it leaves a trap. That has to be a trap at that moment, where the walk has just played more than its size in steps. Under `:prefer`, a guided step only breaks if the same step with no guide would too.
-- With patience and no guide, the walk plays at most 3 × (size + `patience`) single steps in a row in any trap, while the source, bans and preferences stay the same. That holds whatever was played before, and across restarts.
-- The oracle finds every matching place, each once, and no other, in a source of any size.
-- If the guiding label may be played, a single step has it, unless it's only preferred and a copy or jump avoids the break that it would take.
-- With no guide, a rut is left at the next single step, if anything may be played that isn't a repeat. With one, a way out is only passed over because of the label, as NOTES.md describes. Repeats are counted by the positions that were really played, and by the closed loop that was last found.
-- A passage is only taken for a closed loop if, at that moment, no copy or jump leaves it or has a choice of key.
-- No run is longer than `max_run`, whatever is learned or banned meanwhile, and even across restarts, plans, quotes and single steps.
-- A banned position is never played, and `ban` and `unban` change exactly their range.
-- A step's item and label are the ones that were learned at its position.
+For every step, whether it's single, planned or quoted:
+
+- It's marked truly as a copy, a jump or a break. A jump's preceding keys really match.
+- Its item and label are the ones that were learned at its position.
+- It never plays a banned position. `ban` and `unban` change exactly their range.
+- It never makes a run longer than `max_run`, even across restarts, other calls, learning and bans.
+
+For a single step:
+
 - `next` returns none only if every position is banned or would make the run too long.
-- A plan is a route of the length and ending that you asked for, and no route that counts does better. It returns none only if there's no route at all. Then, or with an empty list, nothing changes.
-- Routes only stop counting because a single step would have to leave a rut, or because the walk has just played a real trap's size plus twice the patience there. A plan does start by leaving such a rut if any route does. With no first guide, the same goes for a trap that a single step would break out of, though the rut comes first.
-- A quote plays exactly its passage, in order, and the walk goes on from its end. It returns none exactly when a position in it is unlearned, is banned or would make the run too long. Then, or with an empty passage, nothing changes.
-- `learn`, `next`, `plan` and `quote` always end, and no index is out of range.
+- Where a copy or jump is possible, it only breaks to do what none of those would: leave a rut, reach a label under `:insist`, or leave a trap. That has to be a trap at that moment, where the walk has just played more than its size in steps.
+- It has the guiding label, if anything that may be played does. The one exception is under `:prefer`, when only a break would reach the label and the step is a copy or a jump.
+- Under `:prefer`, a guide never causes a break: the same step with no guide would have made one too.
+- With no guide, it leaves a rut, if anything may be played that isn't a repeat. With a guide, it only stays because of the label, as NOTES.md describes.
+- It counts as a repeat exactly when its position was played within the last `patience` steps, or is in the closed loop that was last found. That loop really was closed when it was found, though learning or an unban may have opened it since.
+- With patience and no guide, the walk plays at most 3 × (size + `patience`) single steps in a row in any trap, while the source, bans and preferences stay the same. That holds whatever was played before, and across restarts.
+
+For a plan:
+
+- It plays a route of the length and ending that you asked for. It returns none only if there's no route at all. Then, or with an empty list, nothing changes.
+- No other route does better, unless patience rules that route out by its first step. Patience can only do that when a single step would have to leave a rut, or when the walk has just spent a trap's size plus twice the patience in that trap.
+- If a single step would have to leave a rut, the plan starts by leaving it, if any route does. With no first guide, the same goes for a trap that a single step would break out of, though the rut comes first.
+
+For a quote:
+
+- It plays exactly its passage, in order, and the walk goes on from its end.
+- It returns none exactly when a position in it is unlearned, is banned or would make the run too long. Then, or with an empty passage, nothing changes.
+
+The oracle finds every matching place once, and no other, in a source of any size. `learn`, `next`, `plan` and `quote` always end, and no index is out of range.
 
 The claims are in improvise.stet, plans.stet, quotes.stet, routes.stet, sliding_min.stet, oracle.stet, ruts.stet, loops.stet, traps.stet, bans.stet and proved.stet, and the reasoning about the oracle, traps and plans is in proofs/.
 
 ### Where the proofs stop
 
-- The package is generic, and the proofs are checked for the types that the demo, the benchmark and proved.stet use, whose keys are Ints and Texts. Other types are only tested.
+- They don't say that you'll hear the whole piece. Leaving a rut or a trap takes just one step, which may lead straight back in. And a part with any way out is no trap, even if recency or continuity keeps the walk from ever taking it. REVIEWS.md has examples.
+- The package is generic, and the proofs are checked for the types that the demo, the benchmark and proved.stet use. That's Int keys for every call, and Text keys for all but `plan` and `quote`. Other types are only tested.
 - They're about calls that return, and take the claims of Stet's own libraries as given.
 - They say which steps are allowed, and nothing about the odds among those, or about time and memory.
 
 ### Only tested
 
 - That continuity and recency set the odds as described, and that the same numbers give the same steps.
-- That closed loops are found, and so left in time.
+- That closed loops are found, and so left in time. **That fails while more of the loop is being learned**, as when you go on feeding in a held note: see the bug in REVIEWS.md.
 - Which guiding labels hold the walk in a trap, and that the others let it out.
 - Whether a plan has to leave a trap, if it has a first guide or follows a restart.
-- How a plan chooses among its best routes, and that its steps count toward ruts and toward noticing loops and traps.
-- That quoted steps count toward ruts and toward noticing loops and traps.
+- How a plan chooses among its best routes.
+- That planned and quoted steps count toward ruts, and toward noticing loops and traps. So after a plan or a quote, the proved rules on ruts rest on a count of repeats that's only tested.
 - That the oracle takes linear space, on sources of up to 50,000 items.
 
 tests/sessions.tests also judges every step of random sessions by brute force, ruts, traps, plans and quotes included, and the scripts in test/ play, plan and quote from a million items. One holds a plan of 96 steps from 10,000 items to a quarter of a second, and another holds 20,000 short quotes from a million to 2 s. The other times above are only measured.
@@ -165,5 +180,5 @@ tests/sessions.tests also judges every step of random sessions by brute force, r
 ### Checked at run time
 
 - The ranges of preferences, bans and quotes, where your own code doesn't prove them.
-- That a choice by recency picks something. The newest place has a weight of 1, so it always should, and the call panics if not.
-- That counts, such as that of the steps played, don't overflow. A plan's costs would at over a billion steps, so `plan` panics there.
+- That a choice by recency picks something, and that a single step is possible wherever a plan has a route. Both always should hold, and the call panics if not.
+- That a plan's costs, and counts such as that of the steps played, don't overflow. `plan` panics if it's asked for over a billion steps.
