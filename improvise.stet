@@ -7,9 +7,6 @@
 
 pub module
 
-// A panic would stop the host's performance, so every index is proved.
-must only panic explicitly
-
 part plans, quotes, proofs/plans, proofs/stays
 
 import random

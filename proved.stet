@@ -1,17 +1,25 @@
 // Laws about several steps, as a listener would check them. This file is only here for its proofs.
+
+// A panic would stop the host's performance, so every index is proved, in all that this imports.
+// The line can't go in a module that users import. Their releases would have to prove it again,
+// and would fail, since they don't prove the claims that it rests on.
+must only panic explicitly
+
 import ./improvise {
   Improviser, Positive, Spot, Step, long_stay_ends, look_comes_in_time, loop_leaves_room, next_look,
   route_of, traps_are_apart,
 }
 
+pub data Passage { start: Size, end: Size } where start <= end
+
 pub type Event =
   | learn(Text, Int)
-  | ban(Size, Size)
-  | unban(Size, Size)
+  | ban(Passage)
+  | unban(Passage)
   | restart
   | play(u64, Text?)
   | plan(u64, List<Text?>, Int?)
-  | quote(Size, Size)
+  | quote(Passage)
 
 // Returns the positions that were played. The claim looks only at those, and not at the player's
 // own count of its run.
@@ -31,8 +39,8 @@ pub fn perform(edit player: Improviser<Text, Int>, events: [Event]) -> List<Size
 
     match event {
       :learn(item, key) => player.learn(item, key)
-      :ban(start, end) => player.ban(start, end)
-      :unban(start, end) => player.unban(start, end)
+      :ban(passage) => player.ban(passage.start, passage.end)
+      :unban(passage) => player.unban(passage.start, passage.end)
       :restart => player.restart()
       :play(number, guide) => if player.next(number, guide) is some(step) {
         heard.push(step.position)
@@ -42,9 +50,9 @@ pub fn perform(edit player: Improviser<Text, Int>, events: [Event]) -> List<Size
         steps = player.plan(number, guides, ending) else continue
         hear_route(edit heard, steps, proof_only(before))
       }
-      :quote(start, end) => {
+      :quote(passage) => {
         spec before = player
-        steps = player.quote(start, end) else continue
+        steps = player.quote(passage.start, passage.end) else continue
         hear_route(edit heard, steps, proof_only(before))
       }
     }

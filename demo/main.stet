@@ -1,4 +1,8 @@
 // Improvises on the "Ode to Joy". Give it a whole number as a seed to get other variations.
+
+// This has the package's indexes proved for Text keys too.
+must only panic explicitly
+
 import improvise { Improviser, Move, Preferences }
 import random
 
