@@ -37,3 +37,46 @@ test "a loop that fits in its patience never holds the walk for long" (seed: u64
     expect steps_in_loop <= 2 * patience
   }
 }
+
+type Player = Improviser<Int, Int>
+
+fn player_of(tune_size: Size, ending: [Int]) -> Player {
+  var player = Player.new()
+  for key in List.filled_by(tune_size, at => -1 - at) + ending { player.learn(key, key) }
+  player
+}
+
+// Returns the most steps in a row that are at `first` or later.
+fn longest_stay(positions: [Size], first: Int) -> Int {
+  positions.split_where(position => position < first).map(stay => stay.size).max() else 0
+}
+
+fn play(edit player: Player, number: u64, guide: Text? = none, is_planned: Bool = false) -> Size {
+  if is_planned {
+    steps = player.plan(number, [guide]) else panic("there was no route")
+    return steps[0].position
+  }
+
+  player.next(number, guide)?.position else panic("the player fell silent")
+}
+
+test "a held note is left while it's still being fed in" {
+  (period, is_planned) = each((1, false), (8, false), (32, false), (1, true))
+  var player = player_of(8, List.filled(8, 0)), rng = random.new(1)
+  positions = List.filled_by(10_000, at => {
+    if at % period == 0 { player.learn(0, 0) }
+    play(edit player, rng.next(), is_planned: is_planned)
+  })
+
+  expect longest_stay(positions, 10) <= 64
+}
+
+test "so is a riff" {
+  var player = player_of(200, List.filled_by(12, at => at % 4)), rng = random.new(1)
+  positions = List.filled_by(10_000, at => {
+    player.learn(at % 4, at % 4)
+    play(edit player, rng.next())
+  })
+
+  expect longest_stay(positions, 202) <= 64
+}
