@@ -1,10 +1,12 @@
 // Judges the walk as a listener would, by how long it stays in a loop that nothing leads out of. It
 // knows the loop from how it built the source, and nothing of how the package counts repeats.
-import improvise { Improviser, Preferences }
+import improvise { Improviser, Positive, Preferences }
 import random
 
-test "a loop that fits in its patience never holds the walk for long" (seed: u64) {
-  var rng = random.new(seed)
+data Session { player: Improviser<Text, Int>, patience: Positive, loop_keys: List<Int> }
+
+// A tune, and then a closed loop that fits in the patience.
+fn draw_session(edit rng: random.Rng) -> Session {
   patience = rng.between(1, 32)
   min_context = rng.between(1, 4)
   var player = Improviser<Text, Int>.new(Preferences {
@@ -21,9 +23,17 @@ test "a loop that fits in its patience never holds the walk for long" (seed: u64
   // may be held, but never for so long that the context can't tell which comes next.
   held_for = rng.between(1, min(min_context, patience))
   note_count = rng.between(1, patience / held_for)
-  for at in 0..min_context + 2 * note_count * held_for + rng.below(200) {
-    player.learn(if at < min_context { "lead-in" } else { "loop" }, at / held_for % note_count)
+  loop_keys = List.filled_by(note_count * held_for, at => at / held_for)
+  for at in 0..min_context + 2 * loop_keys.size + rng.below(200) {
+    player.learn(if at < min_context { "lead-in" } else { "loop" }, loop_keys[at % loop_keys.size])
   }
+
+  Session { player, patience, loop_keys }
+}
+
+test "a loop that fits in its patience never holds the walk for long" (seed: u64) {
+  var rng = random.new(seed), session = draw_session(edit rng)
+  edit player = session.player
 
   // A ban closes a loop just as the end of the source does.
   player.ban(player.items.size, 1 << 56)
@@ -34,7 +44,39 @@ test "a loop that fits in its patience never holds the walk for long" (seed: u64
     step = player.next(rng.next()) else panic("the player fell silent")
     if step.item == "loop" { steps_in_loop += 1 }
     if step.item == "tune" { steps_in_loop = 0 }
-    expect steps_in_loop <= 2 * patience
+    expect steps_in_loop <= 2 * session.patience
+  }
+}
+
+test "nor does it while more of it is learned, banned and unbanned" (seed: u64) {
+  var rng = random.new(seed), session = draw_session(edit rng)
+  edit player = session.player
+  start = player.items.find("lead-in") else panic("a loop has a lead-in")
+
+  // The first time round is never banned, so the loop stays closed.
+  spare = start + player.preferences.min_context + session.loop_keys.size
+  if rng.chance(0.5) { player.ban(spare, 1 << 56) }
+  chances = List.filled_by(4, _ => [0.0, 0.1, 1.0][rng.below(3)])
+
+  var steps_in_loop = 0
+  for _ in 0..600 {
+    if rng.chance(chances[0]) {
+      player.learn("loop", session.loop_keys[(player.items.size - start) % session.loop_keys.size])
+    }
+
+    at = rng.between(spare, player.items.size)
+    if rng.chance(chances[1]) { player.ban(at, at + rng.below(9)) }
+    if rng.chance(chances[2]) { player.unban(at, at + rng.below(9)) }
+    step = if rng.chance(chances[3]) {
+      player.plan(rng.next(), [none]).map(steps => steps[0])
+    } else {
+      player.next(rng.next())
+    }
+
+    expect step is not none
+    if step?.item == "loop" { steps_in_loop += 1 }
+    if step?.item == "tune" { steps_in_loop = 0 }
+    expect steps_in_loop <= 2 * session.patience
   }
 }
 
