@@ -29,7 +29,7 @@
 - Bans and the run limit outrank the guiding label, which outranks patience and continuity. Recency only weighs the choices that are left, and never causes a break.
 - If no copy or jump leads to a preferred label, a rut is still left by any seamless way out.
 - A repeat is judged by the `patience` in force when it's played, so a step with none starts the count again. A restart doesn't.
-- The walk looks for a closed loop after every `patience` steps. What it finds counts as repeats until the next look, whatever is learned or unbanned meanwhile. A loop includes the `min_context` items that lead into it, and doesn't count if nothing else may be played.
+- The walk looks for a closed loop after every `patience` steps. What it finds counts as repeats until the next look, whatever is learned or unbanned meanwhile, and so does any more of the loop that's learned or unbanned. The `min_context` items that lead into a loop are repeats too, even where the rest of it is banned. A loop doesn't count if nothing else may be played.
 - A closed loop is judged by its keys, so it's left even if its items differ each time round.
 - The break out of a trap comes after its size plus twice the `patience` in steps there, or later if the walk hasn't noticed the trap by then.
 - The steps in a trap are counted by the positions that were played, even before those became a trap. A restart, or a break that lands inside, doesn't start the count again.

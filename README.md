@@ -108,7 +108,7 @@ You can change `player.preferences` between any two steps.
 | `guidance` | `:prefer` | If no copy or jump leads to the guiding label, `:prefer` plays another label, and `:insist` makes a break. |
 | `patience` | 32 | After this many repeats in a row, the walk is in a rut, and goes elsewhere, by a break if need be. It also leaves a trap. The guiding label comes first, though, and can hold it in either. With none it stays. |
 
-A repeat is a step that replays a position heard within the last `patience` steps, or that goes round a *closed loop*. That's a passage of up to `patience` keys, such as a held last note, which copies and jumps can only play over and over. However many times the source has it, the walk leaves within twice its patience.
+A repeat is a step that replays a position heard within the last `patience` steps, or that goes round a *closed loop*. That's a passage of up to `patience` keys, such as a held last note, which copies and jumps can only play over and over. However many times the source has it, and even while more of it is being learned, the walk leaves within twice its patience. That doesn't count the `min_context` items that lead in, so a held note may last that many steps longer.
 
 A *trap* is a part of the source that copies and jumps lead all round and never out of, such as a last chorus in a new key, while more than `patience` unbanned items lie outside it. It can be of any length, and a ban can close one too. The walk enjoys a trap for at least as many steps as it has positions, unless something else takes it out, and then leaves by a break. With no guide, it plays at most 3 × (size + `patience`) single steps in a row there, counted from the last change to the source, the bans or the preferences.
 
@@ -140,7 +140,7 @@ For a single step:
 - It has the guiding label, if anything that may be played does. The one exception is under `:prefer`, when only a break would reach the label and the step is a copy or a jump.
 - Under `:prefer`, a guide never causes a break: the same step with no guide would have made one too.
 - With no guide, it leaves a rut, if anything may be played that isn't a repeat. With a guide, it only stays because of the label, as NOTES.md describes.
-- It counts as a repeat exactly when its position was played within the last `patience` steps, or is in the closed loop that was last found. That loop really was closed when it was found, though learning or an unban may have opened it since.
+- It counts as a repeat exactly when its position was played within the last `patience` steps, or is in the closed loop that was last found. That loop really was closed when it was found, though learning or an unban may have opened it since. Learning only adds an item to it that has the same key and context as one that's in it.
 - With patience and no guide, the walk plays at most 3 × (size + `patience`) single steps in a row in any trap, while the source, bans and preferences stay the same. That holds whatever was played before, and across restarts.
 
 For a plan:
@@ -168,7 +168,7 @@ The claims are in improvise.stet, plans.stet, quotes.stet, routes.stet, sliding_
 ### Only tested
 
 - That continuity and recency set the odds as described, and that the same numbers give the same steps.
-- That closed loops are found, and so left in time. **That fails while more of the loop is being learned**, as when you go on feeding in a held note: see the bug in REVIEWS.md.
+- That closed loops are found, and so left in time, even amid learning, bans and unbans.
 - Which guiding labels hold the walk in a trap, and that the others let it out.
 - Whether a plan has to leave a trap, if it has a first guide or follows a restart.
 - How a plan chooses among its best routes.

@@ -134,13 +134,18 @@ pub fn Improviser.learn(edit self, take item: Item, take key: K, take label: Lab
     items: @items,
     labels: @labels,
     oracle: @oracle,
+    ruts: @ruts,
     trap: none,
   })
+
+  claim @heard() == (old self).heard() and @repeats_in_a_row() == (old self).repeats_in_a_row()
+  claim @ruts.closed_loop.is_or_extends(old @ruts.closed_loop, @keys())
 
   @trap = none
   @items.push(item)
   @labels.push(label)
   @oracle.push(key)
+  @ruts.closed_loop.follow(@oracle)
 }
 
 // Bans the positions from `start` up to but not including `end`, even if they haven't been learned

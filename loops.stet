@@ -4,8 +4,9 @@
 import ./bans { Bans }
 import ./oracle { Oracle, have_same_context }
 
-// `positions` are the ones that the walk goes round. The `lead_in` items before each of them are
-// its context, so they have the loop's keys too, and count as part of it.
+// `positions` are all those where the source goes round the loop, even banned ones, which may be
+// unbanned at any time. The `lead_in` items before each of them are its context, so they have the
+// loop's keys too, and count as part of it.
 pub type Loop { pub readonly positions: List<Size>, lead_in: Size }
   claim @positions.is_sorted()
 
@@ -39,15 +40,15 @@ pub fn find_loop<K: Key + Copy + Owned>(
         or position + 1 == place
     }
 
-    choices = oracle.places_like(place, min_context)
-      .filter(position => position < oracle.keys.size and not bans.has(position))
+    matches = oracle.places_like(place, min_context).filter(position => position < oracle.keys.size)
+    choices = matches.filter(position => not bans.has(position))
     first = choices.first() else break
     if choices.any(position => oracle.keys[position] != oracle.keys[first]) { break }
 
     // The way from `start` leads into a loop, but doesn't come back.
     if not tried.add(first) { break }
 
-    positions.extend(choices)
+    positions.extend(matches.filter(position => oracle.keys[position] == oracle.keys[first]))
     place = first + 1
     if oracle.contexts_match(start, place, min_context) {
       // The walk is back where it began, so even the last choices lead into the loop.
@@ -70,6 +71,17 @@ pub fn find_loop<K: Key + Copy + Owned>(
   }
 
   Loop.empty()
+}
+
+// Takes in the key that the oracle has just learned, if it's more of the loop.
+pub fn Loop.follow<K: Key + Copy + Owned>(edit self, oracle: Oracle<K>) {
+  claim @is_or_extends(old self, oracle.keys)
+
+  earlier = oracle.place_like_end(@lead_in + 1) else return
+  at = @positions.partition_point(position => position + 1 < earlier)
+  if @positions.get(at) != earlier - 1 { return }
+  last = oracle.keys.size - 1
+  @positions.insert(@positions.partition_point(position => position < last), last)
 }
 
 pub fn Loop.has(self, position: Size) -> Bool {
@@ -95,6 +107,19 @@ pub spec fn Loop.is_closed<K: Exact + Equal>(
       leads_into(keys, bans, min_context, position + 1, @positions)
     })
     and offers_no_choice(keys, bans, min_context, @positions)
+}
+
+// All that may be new is the last position, if it has the key and the context of an old one.
+pub spec fn Loop.is_or_extends<K: Exact + Equal>(self, before: Loop, keys: [K]) -> Bool {
+  @lead_in == before.lead_in and every position: Size {
+    if before.positions.has(position) {
+      @positions.has(position)
+    } else if @positions.has(position) {
+      position == keys.size - 1 and any other in before.positions {
+        have_same_context(keys, keys.size, other + 1, @lead_in + 1)
+      }
+    }
+  }
 }
 
 pub spec fn Loop.leaves_something_out(self, size: Int, bans: Bans) -> Bool {

@@ -120,6 +120,19 @@ pub fn Oracle.contexts_match(self, a: Size, b: Size, length: Size) -> Bool {
   length <= min(a, b) and @keys[a - length..a] == @keys[b - length..b]
 }
 
+// Returns an earlier place that has the same `length` keys before it as the end has, if any does.
+pub fn Oracle.place_like_end(self, length: Int) -> Size? {
+  require length >= 1
+  claim if result is some(place) {
+    place < @keys.size and have_same_context(@keys, @keys.size, place, length)
+  }
+
+  if @keys.is_empty() { return none }
+  link = @states[@keys.size].suffix
+  proof common_measures_context(@keys, @keys.size, link.place, length)
+  if link.length >= length { link.place } else { none }
+}
+
 // Returns `place`, and every other place that has the same `length` keys before it.
 pub fn Oracle.places_like(self, place: Size, length: Size) -> List<Size> {
   require place <= @keys.size

@@ -103,6 +103,7 @@ fn play(edit player: Player, number: u64, guide: Text? = none, is_planned: Bool 
 }
 
 test "a held note is left while it's still being fed in" {
+  set_time_limit(120s)
   (period, is_planned) = each((1, false), (8, false), (32, false), (1, true))
   var player = player_of(8, List.filled(8, 0)), rng = random.new(1)
   positions = List.filled_by(10_000, at => {

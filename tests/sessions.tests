@@ -15,6 +15,9 @@ data Judge {
   heard: List<Int> = [],
   // For each step, whether it was a repeat, by the patience of the time.
   repeats: List<Bool> = [],
+  // Each key of the closed loop that was last found, after its context, and where the source has
+  // it.
+  loop_passages: Set<List<Int>> = Set(),
   closed_loop: Set<Int> = Set(),
   has_restarted: Bool = false,
   // The moves that were made in a rut, to show that a test reaches them.
@@ -52,24 +55,38 @@ fn Judge.is_in_rut(self, patience: Int?) -> Bool {
 }
 
 // Follows the keys from the walk's place, to see if they have to come round to it again. If so, it
-// returns the positions that they could be played from, and those of their contexts.
-fn Judge.find_loop(self, length: Int, patience: Int) -> Set<Int> {
+// returns each of them after its context.
+fn Judge.find_loop(self, length: Int, patience: Int) -> Set<List<Int>> {
   if @place() < length { return Set() }
   keys = @source.map(entry => entry.key)
   unbanned = List.filled_by(keys.size, at => at).filter(at => not @banned.has(at))
-  var passage = copy keys[@place() - length..@place()], found = Set<Int>()
+  var passage = copy keys[@place() - length..@place()], found = Set<List<Int>>()
   for _ in 0..patience {
     choices =
       unbanned.filter(at => at >= length and keys[at - length..at] == passage.last_items(length))
     if Set.of(choices.map(at => keys[at])).size != 1 { break }
-    for at in choices { found.extend(List.filled_by(length + 1, back => at - back)) }
     passage.push(keys[choices[0]])
+    found.add(copy passage.last_items(length + 1))
     if passage.last_items(length) == passage[..length] {
-      return if unbanned.all(at => found.has(at)) { Set() } else { found }
+      return if @positions_of(found).has_all(Set.of(unbanned)) { Set() } else { found }
     }
   }
 
   Set()
+}
+
+fn Judge.positions_of(self, passages: Set<List<Int>>) -> Set<Int> {
+  keys = @source.map(entry => entry.key)
+  var positions = Set<Int>()
+  for passage in passages {
+    for start in 0..keys.size - passage.size + 1 {
+      if keys[start..start + passage.size] == passage {
+        positions.extend(List.filled_by(passage.size, ahead => start + ahead))
+      }
+    }
+  }
+
+  positions
 }
 
 // Returns the trap where the walk has just played its size in steps, if there is one.
@@ -121,7 +138,8 @@ fn Judge.record(edit self, step: Step<Text, Int>, choices: [Int], preferences: P
   @heard.push(step.position)
   @has_restarted = false
   if preferences.patience is some(steps) and @heard.size % steps == 0 {
-    @closed_loop = @find_loop(preferences.min_context, steps)
+    @loop_passages = @find_loop(preferences.min_context, steps)
+    @closed_loop = @positions_of(@loop_passages)
   }
 }
 
@@ -293,6 +311,7 @@ fn learn(edit player: Player, edit judge: Judge, key: Int, label: Int?) {
   entry = Entry { item: "item {judge.source.size}", key, label }
   player.learn(entry.item, entry.key, entry.label)
   judge.source.push(entry)
+  judge.closed_loop = judge.positions_of(judge.loop_passages)
 }
 
 fn play(edit player: Player, edit judge: Judge, number: u64, guide: Int?) {
