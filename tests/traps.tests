@@ -284,6 +284,64 @@ test "a quote from outside a trap starts the count again" {
   expect has_no_break(play(edit player, 118, 1))
 }
 
+type Chore = repeat_ban | empty_ban | needless_unban | moving_ban | learn_chorus
+
+fn do_chore(edit player: Player, chore: Chore, turn: Size) {
+  match chore {
+    :repeat_ban => player.ban(0, 5)
+    :empty_ban => player.ban(0, 0)
+    :needless_unban => player.unban(0, 5)
+    :moving_ban => {
+      player.unban(0, 5)
+      player.ban(turn % 5, turn % 5 + 1)
+    }
+    :learn_chorus => teach(edit player, [turn % 40], "chorus")
+  }
+}
+
+fn plan_amid(chore: Chore, opening: Size, count: Size) -> List<Step<Int>> {
+  var player = song(chorus()), steps = player.quote(0, opening) else panic("the verse was refused")
+  for turn in 0..count {
+    do_chore(edit player, chore, turn)
+    steps += play_plans(edit player, 1, turn)
+  }
+
+  steps
+}
+
+test "plan after plan leaves a trap, whatever is banned or learned between them" {
+  set_time_limit(120s)
+  chore = each(Chore.all)
+  bound = if chore == :learn_chorus { 4216 } else { 466 }
+  expect longest_stay(plan_amid(chore, 5, 1250), 202, Int.max_value()) <= bound
+}
+
+test "that holds after an opening of any length" {
+  chore = each(Chore.repeat_ban, :empty_ban, :needless_unban, :moving_ban)
+  expect longest_stay(plan_amid(chore, each(0..17), 60), 202, 319) <= 466
+}
+
+test "guided steps leave a trap, whatever is banned between them" {
+  var player = song(chorus()), steps = List<Step<Int>>()
+  chore = each(Chore.empty_ban, :moving_ban)
+  for turn in 0..20_000 {
+    do_chore(edit player, chore, turn)
+    steps += play(edit player, 1, turn, guide: if turn % 16 == 0 { "chorus" } else { "verse" })
+  }
+
+  expect longest_stay(steps, 202, 319) <= 466
+}
+
+test "bans between steps don't bring back a trap that has gone" {
+  var player = song(chorus())
+  _ = play(edit player, each(117, 128, 182), 1)
+  player.ban(0, 200)
+  for turn in 0..5000 {
+    player.ban(0, 0)
+    expect has_no_break(play(edit player, 1, turn))
+  }
+}
+
 // A motif, several times over with a few slips. Its keys may or may not be in other sections too.
 fn random_section(edit rng: random.Rng) -> List<Int> {
   lowest = 10 * rng.below(5)
