@@ -35,3 +35,14 @@ fn reached_from(onward: [List<Int>], from: Int) -> Set<Int> {
 
   reached
 }
+
+// Follows how long the walk has been in a trap, while the traps change under it. A stay goes on
+// for as long as each step is in a trap that overlaps the one before, and counts at its largest.
+pub data StayModel { trap: Set<Int> = Set(), size: Int = 0, steps: Int = 0 }
+
+pub fn StayModel.record(edit self, traps: [Set<Int>], position: Int) {
+  trap = traps.first_where(trap => trap.has(position)) else Set()
+  if not trap.has_any(@trap) { self = StayModel {} }
+  if trap.is_empty() { return }
+  self = StayModel { trap, size: max(@size, trap.size), steps: @steps + 1 }
+}

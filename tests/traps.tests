@@ -1,7 +1,7 @@
 // Judges the walk as a listener would, by how long a trap holds it.
 import improvise { Guidance, Improviser, Preferences, Step }
 import random
-import ./trap_model { all_traps }
+import ./trap_model { StayModel, all_traps, is_seamless }
 
 type Player = Improviser<Int, Int>
 
@@ -381,8 +381,7 @@ test "no trap holds the walk for more than 3 * (size + patience) steps" (seed: u
 
   for _ in 0..4 {
     patience = player.preferences.patience else panic("only a limit is drawn")
-    banned = Set.of(List.filled_by(player.items.size, at => at).filter(at => player.is_banned(at)))
-    traps = all_traps(player.items, banned, player.preferences.min_context, patience)
+    traps = traps_of(player)
     restart_chance = [0.0, 0.0, 0.1, 1.0][rng.below(4)]
     var stays = List.filled(traps.size, 0)
     for _ in 0..rng.between(1, 400) {
@@ -396,4 +395,88 @@ test "no trap holds the walk for more than 3 * (size + patience) steps" (seed: u
 
     change_something(edit player, edit rng)
   }
+}
+
+// The changes are small, so that a trap often outlives them. Most are in or near the trap: they
+// ban what was just played, lift an earlier ban, or learn an earlier key again.
+fn change_a_little(edit player: Player, last: Size, edit rng: random.Rng) {
+  size = player.items.size
+  anywhere = rng.below(size)
+  match rng.below(8) {
+    0 => player.ban(last, last + 1)
+    1 => player.ban(anywhere, anywhere + rng.below(3))
+    2 if size < 45 => teach(edit player, [player.items[rng.between(size - 8, size - 1)]], "chorus")
+    3 => player.unban(anywhere, anywhere + rng.below(9))
+    4 => player.unban(0, size)
+    else => {
+      player.unban(0, size)
+      at = if rng.chance(0.5) { last } else { anywhere }
+      player.ban(at, at + 1)
+    }
+  }
+}
+
+fn traps_of(player: Player) -> List<Set<Int>> {
+  patience = player.preferences.patience else panic("only a limit is drawn")
+  banned = Set.of(List.filled_by(player.items.size, at => at).filter(at => player.is_banned(at)))
+  all_traps(player.items, banned, player.preferences.min_context, patience)
+}
+
+// Returns how many calls had to leave a trap. Each turn of the host is the same but for its
+// changes, since a steady beat is what can keep missing the walk's own.
+fn run_restless_session(seed: u64) -> Int {
+  var rng = random.new(seed), stay = StayModel {}, last: Size = 0, exits = 0
+  var player = Player.new(Preferences { ..random_preferences(edit rng), min_context: 1 })
+  patience = player.preferences.patience else panic("only a limit is drawn")
+  teach(edit player, List.filled_by(patience + rng.between(1, 4), at => -1 - at), "verse")
+  key_count = rng.between(2, 5)
+  teach(edit player, List.filled_by(rng.between(8, 20), _ => rng.below(key_count)), "chorus")
+
+  change_chance = [0.1, 0.5, 1.0][rng.below(3)]
+  restart_chance = [0.0, 0.0, 0.3][rng.below(3)]
+  plan_size = [0, 0, 1, 4, 8][rng.below(5)]
+  held_turns = [0, 0, 3, 99][rng.below(4)]
+  var traps = traps_of(player)
+  for turn in 0..200 {
+    if rng.chance(change_chance) {
+      change_a_little(edit player, last, edit rng)
+      traps = traps_of(player)
+    }
+
+    // The walk is still in a trap if it can only go on in one.
+    onward = List.filled_by(player.items.size, at => at).first_where(at => {
+      not player.is_banned(at) and is_seamless(player.items, last + 1, at, 1)
+    })
+
+    trap = traps.first_where(trap => onward is some(at) and trap.has(at)) else Set()
+    if not trap.has_any(stay.trap) { stay = StayModel {} }
+
+    if rng.chance(restart_chance) { player.restart() }
+    guide: Text? = if turn % (held_turns + 1) < held_turns { "chorus" } else { none }
+    steps = if plan_size == 0 or turn == 0 {
+      play(edit player, 1, rng.below(1 << 32), guide)
+    } else {
+      player.plan(rng.next(), List.filled(plan_size, guide)) else panic("there was no route")
+    }
+
+    if guide is none and stay.steps >= 3 * (max(stay.size, trap.size) + patience) {
+      expect not trap.has(steps[0].position)
+      exits += 1
+    }
+
+    for step in steps {
+      stay.record(traps, step.position)
+      last = step.position
+    }
+  }
+
+  exits
+}
+
+test "learning, bans and unbans never extend the bound on a trap" (seed: u64) {
+  _ = run_restless_session(seed)
+}
+
+test "stays that reach that bound are met, and judged" {
+  expect List.filled_by(60, seed => run_restless_session(u64(seed))).sum() >= 10
 }
