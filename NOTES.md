@@ -10,11 +10,13 @@
 4. Nothing in a range that I banned is played.
 5. Each item is the one that I fed in at the position that comes with it.
 6. It keeps playing for as long as there's anything that these rules allow.
-7. With patience and no guide, no trap holds the walk for more than 3 × (its size + `patience`) single steps in a row, while the source, the bans and the preferences stay the same. A plan that's under way may overstay that, and so may a quote.
+7. With patience, a closed loop is left within twice the patience, and a trap within 3 × (its size + `patience`) steps, even amid learning, bans and unbans, while the preferences stay the same. Only a guide, a plan that's under way or a quote may overstay that.
 8. A plan is a best route: none that counts does better, and I only get none when there's no route at all.
 9. Rules 1 to 5 hold for planned and quoted steps as for single ones, even across plans, quotes and single steps.
 10. A quote plays exactly the passage that I asked for, in order, or else plays nothing and changes nothing.
 11. Each quoted step has its own item, and says truly how it was reached.
+12. No break is made to leave what has stopped being a trap.
+13. A program that uses the package as README.md shows can be released.
 
 ## Other rules
 - Recency favors what was learned lately, whatever was played lately.
@@ -31,10 +33,13 @@
 - A repeat is judged by the `patience` in force when it's played, so a step with none starts the count again. A restart doesn't.
 - The walk looks for a closed loop after every `patience` steps. What it finds counts as repeats until the next look, whatever is learned or unbanned meanwhile, and so does any more of the loop that's learned or unbanned. The `min_context` items that lead into a loop are repeats too, even where the rest of it is banned. A loop doesn't count if nothing else may be played.
 - A closed loop is judged by its keys, so it's left even if its items differ each time round.
-- The break out of a trap comes after its size plus twice the `patience` in steps there, or later if the walk hasn't noticed the trap by then.
+- The break out of a trap comes after its size plus twice the `patience` in steps there, or later if the walk hasn't noticed the trap by then, or something has changed since it did. After a ban, it may come as soon as its size plus the `patience`, less one.
+- A trap that changes is still the same trap if it keeps any of its positions. Its bound goes by the largest size that it has had during the stay, and a ban doesn't take back steps that were played in it.
+- A ban or an unban that changes nothing has no effect on the steps.
 - The steps in a trap are counted by the positions that were played, even before those became a trap. A restart, or a break that lands inside, doesn't start the count again.
 - A break out of a trap may land in another one, or on the items that lead straight back in. In a rut, it has to leave that too.
 - A guiding label holds the walk in a trap if it's in there, and on nothing else that's unbanned but the `min_context` items that lead in. A label that's anywhere else doesn't hold it. The held steps count, so the walk may leave as soon as the guide changes.
+- If a change stops a guide from holding the walk, single steps may take one step for every 256 items to notice. Likewise, after a change, a trip out of a trap may go unnoticed if it's shorter than one step for every 256 of its positions.
 - There's no break out of a trap if a jump leaves it, as one may after a restart.
 - Lowering `max_run` to the length of the current run, or below it, ends that run at the next step.
 - A restart only moves the walk to the end of the source. If the new phrase begins with the item after the last one played, that's still the same run.

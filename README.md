@@ -110,13 +110,13 @@ You can change `player.preferences` between any two steps.
 
 A repeat is a step that replays a position heard within the last `patience` steps, or that goes round a *closed loop*. That's a passage of up to `patience` keys, such as a held last note, which copies and jumps can only play over and over. However many times the source has it, and even while more of it is being learned, the walk leaves within twice its patience. That doesn't count the `min_context` items that lead in, so a held note may last that many steps longer.
 
-A *trap* is a part of the source that copies and jumps lead all round and never out of, such as a last chorus in a new key, while more than `patience` unbanned items lie outside it. It can be of any length, and a ban can close one too. The walk enjoys a trap for at least as many steps as it has positions, unless something else takes it out, and then leaves by a break. With no guide, it plays at most 3 × (size + `patience`) single steps in a row there, counted from the last change to the source, the bans or the preferences.
+A *trap* is a part of the source that copies and jumps lead all round and never out of, such as a last chorus in a new key, while more than `patience` unbanned items lie outside it. It can be of any length, and a ban can close one too. The walk enjoys a trap for at least as many steps as it has positions, unless something else takes it out, and then leaves by a break. Once it has played 3 × (size + `patience`) steps in a row there, the next single step or plan leaves, unless a guide holds it. Learning, bans and unbans don't extend that, though a trap that grows counts at its new size. A change of `min_context` or `patience` may start the count again.
 
 ## How it works, and how fast
 
 The index is a factor oracle, built one item at a time in linear space. It keeps a few more transitions than the textbook's, which overlooks some repeats.
 
-A step costs at worst a few passes over the source, and a single `learn` at worst one, as when it ends a very long held note. In bench/main.stet, with 10,000 items, steps took under 0.1 ms on average. With a million, learning them all took under a second and about 230 MB, and the slowest step took about 75 ms. The walk looks for a larger trap less often, so looking adds little to ordinary play, and finding one of a million positions took about 25 ms. A break out of one costs a pass, like any other.
+A step costs at worst a few passes over the source, and a single `learn` at worst one, as when it ends a very long held note. In bench/main.stet, with 10,000 items, steps took under 0.1 ms on average. With a million, learning them all took under a second and about 230 MB, and the slowest step took about 75 ms. The walk looks for a larger trap less often, so looking adds little to ordinary play, and finding one of a million positions took about 25 ms. A break out of one costs a pass, like any other. Learning and bans between steps add little, unless a guide is holding the walk past a trap's bound. Then the trap has to be found again now and then, which added up to 7 µs to the average step.
 
 A plan's time and memory grow in proportion to its length times the source's size, whatever the keys and the run limit. Planning 96 steps from 10,000 items took 20 to 40 ms and about 20 MB. The slowest that was found, with Text labels, one key throughout and a patience of 1, took 100 to 140 ms. From a million items, 96 steps took 4 to 8 s and 2 GB.
 
@@ -130,13 +130,13 @@ For every step, whether it's single, planned or quoted:
 
 - It's marked truly as a copy, a jump or a break. A jump's preceding keys really match.
 - Its item and label are the ones that were learned at its position.
-- It never plays a banned position. `ban` and `unban` change exactly their range.
+- It never plays a banned position. `ban` and `unban` change exactly their range, and do nothing at all if that's already as asked.
 - It never makes a run longer than `max_run`, even across restarts, other calls, learning and bans.
 
 For a single step:
 
 - `next` returns none only if every position is banned or would make the run too long.
-- Where a copy or jump is possible, it only breaks to do what none of those would: leave a rut, reach a label under `:insist`, or leave a trap. That has to be a trap at that moment, where the walk has just played more than its size in steps.
+- Where a copy or jump is possible, it only breaks to do what none of those would: leave a rut, reach a label under `:insist`, or leave a trap. That has to be a trap at that moment, where the walk has just played more than its size in steps. The one exception is if something has been newly banned since the walk last played outside it, since that may have taken those steps out of the trap. Then what's proved is that it's a trap at that moment, that the walk leads into it, and that it noticed a trap at least that many steps ago.
 - It has the guiding label, if anything that may be played does. The one exception is under `:prefer`, when only a break would reach the label and the step is a copy or a jump.
 - Under `:prefer`, a guide never causes a break: the same step with no guide would have made one too.
 - With no guide, it leaves a rut, if anything may be played that isn't a repeat. With a guide, it only stays because of the label, as NOTES.md describes.
@@ -146,7 +146,7 @@ For a single step:
 For a plan:
 
 - It plays a route of the length and ending that you asked for. It returns none only if there's no route at all. Then, or with an empty list, nothing changes.
-- No other route does better, unless patience rules that route out by its first step. Patience can only do that when a single step would have to leave a rut, or when the walk has just spent a trap's size plus twice the patience in that trap.
+- No other route does better, unless patience rules that route out by its first step. Patience can only do that when a single step would have to leave a rut, or when the walk has just spent a trap's size plus twice the patience in that trap, with the same exception for bans.
 - If a single step would have to leave a rut, the plan starts by leaving it, if any route does. With no first guide, the same goes for a trap that a single step would break out of, though the rut comes first.
 
 For a quote:
@@ -156,7 +156,7 @@ For a quote:
 
 The oracle finds every matching place once, and no other, in a source of any size. `learn`, `next`, `plan` and `quote` always end, and no index is out of range.
 
-The claims are in improvise.stet, plans.stet, quotes.stet, routes.stet, sliding_min.stet, oracle.stet, ruts.stet, loops.stet, traps.stet, bans.stet and proved.stet, and the reasoning about the oracle, traps and plans is in proofs/.
+The claims are in improvise.stet, plans.stet, quotes.stet, routes.stet, sliding_min.stet, oracle.stet, ruts.stet, loops.stet, traps.stet, stays.stet, bans.stet and proved.stet, and the reasoning about the oracle, traps and plans is in proofs/.
 
 ### Where the proofs stop
 
@@ -169,13 +169,14 @@ The claims are in improvise.stet, plans.stet, quotes.stet, routes.stet, sliding_
 
 - That continuity and recency set the odds as described, and that the same numbers give the same steps.
 - That closed loops are found, and so left in time, even amid learning, bans and unbans.
+- That a trap is left within its bound amid learning, bans and unbans, and that the walk has then played its size in steps there.
 - Which guiding labels hold the walk in a trap, and that the others let it out.
 - Whether a plan has to leave a trap, if it has a first guide or follows a restart.
 - How a plan chooses among its best routes.
 - That planned and quoted steps count toward ruts, and toward noticing loops and traps. So after a plan or a quote, the proved rules on ruts rest on a count of repeats that's only tested.
 - That the oracle takes linear space, on sources of up to 50,000 items.
 
-tests/sessions.tests also judges every step of random sessions by brute force, ruts, traps, plans and quotes included, and the scripts in test/ play, plan and quote from a million items. One holds a plan of 96 steps from 10,000 items to a quarter of a second, and another holds 20,000 short quotes from a million to 2 s. The other times above are only measured.
+tests/sessions.tests also judges every step of random sessions by brute force, ruts, traps, plans and quotes included, and the scripts in test/ play, plan and quote from a million items. One holds a plan of 96 steps from 10,000 items to a quarter of a second, another holds 20,000 short quotes from a million to 2 s, and a third holds 1.2 million steps amid changes to a large trap to 30 s. The other times above are only measured.
 
 ### Checked at run time
 

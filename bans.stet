@@ -28,6 +28,13 @@ pub fn Bans.next_edge(self, position: Size, end: Size) -> Size {
   if next < @edges.size { min(@edges[next], end) } else { end }
 }
 
+// Says whether every position from `start` up to but not including `end` is banned, or none is.
+pub fn Bans.is_set(self, start: Size, end: Size, is_banned: Bool) -> Bool {
+  claim result == every position in start..end { @has(position) == is_banned }
+
+  start >= end or (@has(start) == is_banned and @next_edge(start, end) == end)
+}
+
 // Counts the positions before `end` that aren't banned.
 pub fn Bans.count_allowed(self, end: Size) -> Size {
   claim terminates

@@ -17,9 +17,10 @@ import ./position_set { PositionSet }
 import ./routes { Chart, RouteCosts, Run, best_is_least, best_at_end }
 import ./ruts { RutDetector }
 import ./sliding_min { Cost, impossible }
+import ./stays { Stay }
 import ./traps {
-  find_trap, loop_covers_all_it_reaches, paths_in, trap_has_all_matches, trap_has_one_size,
-  trap_is_closed,
+  find_trap, loop_covers_all_it_reaches, paths_in, trap_has_all_matches, leads_into_one_trap,
+  trap_can_be_entered, trap_is_closed, traps_lead_on,
 }
 
 pub type Positive = Int where it >= 1
@@ -90,6 +91,10 @@ pub type Improviser<Item: Copy + Owned, K: Key + Copy + Owned, Label: Equal + Co
   ruts: RutDetector,
   // This is none until a trap is noticed, and again after any change that might have opened it.
   trap: Trap<Label>?,
+  // This outlasts such a change, until the walk is known to be out of the trap.
+  stay: Stay<Label>?,
+  // How many steps had been played when something was last banned that wasn't already.
+  last_ban: Size?,
   run: Run,
   is_new_phrase: Bool,
 }
@@ -99,7 +104,9 @@ pub type Improviser<Item: Copy + Owned, K: Key + Copy + Owned, Label: Equal + Co
   claim if @trap is some(trap) {
     paths_in(@oracle.keys, @bans, trap.min_context).is_trap(trap.positions.list, trap.patience)
       and @ruts.is_within_since(trap.positions.list, trap.since)
-      and trap.since < @ruts.heard.size
+      and @run.end > 0
+      and paths_in(@oracle.keys, @bans, trap.min_context)
+        .leads_into(@run.end - 1, trap.positions.list)
   }
 
 pub fn Improviser.new(preferences: Preferences = Preferences {}) -> Improviser<Item, K, Label> {
@@ -117,6 +124,8 @@ pub fn Improviser.new(preferences: Preferences = Preferences {}) -> Improviser<I
     bans: Bans.new(),
     ruts: RutDetector.new(),
     trap: none,
+    stay: none,
+    last_ban: none,
     run: Run { end: 0, length: 0 },
     is_new_phrase: true,
   }
@@ -152,23 +161,36 @@ pub fn Improviser.learn(edit self, take item: Item, take key: K, take label: Lab
 // yet. Their keys still count as context for a jump that lands just after them.
 pub fn Improviser.ban(edit self, start: Size, end: Size) {
   require start <= end
-  claim identical(self, Improviser { ..old self, bans: @bans, trap: none })
+  claim if every position in start..end { (old self).is_banned(position) } {
+    identical(self, old self)
+  } else {
+    identical(self, Improviser { ..old self, bans: @bans, trap: none, last_ban: @ruts.step_count })
+  }
+
   claim every position: Size {
     @is_banned(position) == ((old self).is_banned(position) or start <= position < end)
   }
 
+  if @bans.is_set(start, end, true) { return }
   @trap = none
+  @last_ban = @ruts.step_count
   @bans.set(start, end, true)
 }
 
 // Lets a range be played again, whichever bans covered it.
 pub fn Improviser.unban(edit self, start: Size, end: Size) {
   require start <= end
-  claim identical(self, Improviser { ..old self, bans: @bans, trap: none })
+  claim if every position in start..end { not (old self).is_banned(position) } {
+    identical(self, old self)
+  } else {
+    identical(self, Improviser { ..old self, bans: @bans, trap: none })
+  }
+
   claim every position: Size {
     @is_banned(position) == ((old self).is_banned(position) and not (start <= position < end))
   }
 
+  if @bans.is_set(start, end, false) { return }
   @trap = none
   @bans.set(start, end, false)
 }
@@ -194,6 +216,7 @@ pub fn Improviser.next(edit self, random_number: u64, guide: Label? = none) -> S
     is_new_phrase: @is_new_phrase,
     ruts: @ruts,
     trap: @trap,
+    stay: @stay,
   })
 
   claim if result is some(step) { (old self).may_play(step.position) }
@@ -250,7 +273,7 @@ pub fn Improviser.next(edit self, random_number: u64, guide: Label? = none) -> S
 
   claim if result is some(step) and step.move == :break {
     (old self).is_worth_a_break(step.position, guide) or any trap: List<Size> {
-      (old self).is_time_to_leave(trap) and not trap.has(step.position)
+      (old self).may_break_out_of(trap) and not trap.has(step.position)
     }
   }
 
@@ -260,16 +283,26 @@ pub fn Improviser.next(edit self, random_number: u64, guide: Label? = none) -> S
     }
   }
 
+  // Whether it's time to leave a trap doesn't depend on the guide, which can only put that off.
+  claim if result is some(step) {
+    if (old self).after_looking().can_break_out_of_trap() {
+      guide is not none or step.move == :break
+    } else {
+      step.move != :break or (old self).is_worth_a_break(step.position, guide)
+    }
+  }
+
   claim if result is some(step) { (old self).heeds_guide(step.position, guide) }
   claim if result is some(step) { (old self).heeds_patience(step.position, guide) }
 
   proof trap_can_be_played(self)
   @look_for_trap()
+  if not @was_just_held_by(guide) { @look_again_if_due() }
   is_held = @is_held_by(guide)
   proof trap_can_be_played(self)
   proof there_is_one_trap(self)
   prove if @can_break_out_of_trap() and @trap is some(trap) {
-    (old self).is_time_to_leave(trap.positions.list)
+    (old self).may_break_out_of(trap.positions.list)
   }
 
   prove every trap: List<Size> {
@@ -289,11 +322,19 @@ fn Improviser.step_to(edit self, position: Size) -> Step<Item, Label> {
   from = @place()
   move = @move_to(position)
 
-  if not @is_in_trap(position) { @trap = none }
+  if @trap is some(trap) {
+    proof traps_lead_on(paths_in(@keys(), @bans, trap.min_context), trap.patience, position)
+    if not trap.positions.has(position) {
+      @trap = none
+      @stay = none
+    }
+  }
+
   @run = Run { end: position + 1, length: if position == @run.end { @run.length + 1 } else { 1 } }
   @is_new_phrase = false
   @ruts.record(position, @preferences.patience)
   @look_for_loop()
+  @follow_stay(position)
   Step { item: @items[position], label: @labels[position], position, from, move }
 }
 
@@ -318,16 +359,32 @@ fn Improviser.look_for_loop(edit self) {
   }
 }
 
+// A step outside the trap as it was last found may have left it, or be in a part that's new.
+fn Improviser.follow_stay(edit self, position: Size) {
+  require position < @items.size
+  claim terminates
+  claim identical(self, Improviser { ..old self, stay: @stay })
+
+  step = @ruts.step_count
+  edit stay = @stay else return
+  if stay.is_for(@preferences.min_context, @preferences.patience) {
+    if not stay.record(position, step) { return }
+    max_size = stay.largest_to_look_for(step)
+    found = find_trap(@oracle, @bans, stay.min_context, stay.patience, position, max_size)
+    if found is some(positions) and stay.go_on_in(positions, step) { return }
+  }
+
+  @stay = none
+}
+
 // A look costs more the larger the trap that it can find. So at every 64th step it's for a trap of
 // up to 64 positions, at every 128th for one of up to 128, and so on for each power of two that's
 // over the patience.
 fn Improviser.look_for_trap(edit self) {
   claim terminates
-  claim identical(self, Improviser { ..old self, trap: @trap })
-  claim if @trap is some(trap) {
-    @has_noticed_trap() and (old self).notices_trap(trap.positions.list.size)
-  }
-
+  claim identical(self, Improviser { ..old self, trap: @trap, stay: @stay })
+  claim if @trap is none { identical(@stay, old @stay) } else { @has_noticed_trap() }
+  claim @has_no_older_stay_than(old self)
   claim if @trap is none {
     every trap: List<Size> {
       not (@is_trap(trap) and @has_stayed_in(trap, 1) and (old self).notices_trap(trap.size))
@@ -337,13 +394,86 @@ fn Improviser.look_for_trap(edit self) {
   min_context = @preferences.min_context
   if @trap?.min_context != min_context or @trap?.patience != @preferences.patience { @trap = none }
   patience = @preferences.patience else return
-  if @trap is not none or @run.end == 0 { return }
+  if @trap is not none { return }
 
   max_size = lowest_bit(@ruts.step_count)
-  if max_size <= patience { return }
-  positions = find_trap(@oracle, @bans, min_context, patience, @run.end - 1, max_size) else return
+  if max_size > patience { @search_for_trap(patience, max_size) }
+}
+
+// A trap that's only found at those steps could be forgotten each time, by a change that comes
+// before the walk is free to leave. So once a stay is due to end, the trap is found again at once.
+fn Improviser.look_again_if_due(edit self) {
+  claim terminates
+  claim identical(self, Improviser { ..old self, trap: @trap, stay: @stay })
+  claim if old @trap is not none {
+    identical(self, old self)
+  } else {
+    @trap is none or @has_noticed_trap()
+  }
+
+  claim @has_no_older_stay_than(old self)
+  claim identical(self, old self) or any position in 0..@items.size { @may_play(position) }
+
+  step = @ruts.step_count
+  stay = @stay else return
+  if @trap is not none or not stay.is_due(step) { return }
+  if not stay.is_for(@preferences.min_context, @preferences.patience) { return }
+
+  // A call that plays nothing changes nothing.
+  if not @can_play_any(Wish { label: none }) { return }
+  @search_for_trap(stay.patience, stay.largest_to_look_for(step))
+  if @trap is none { @stay = none }
+}
+
+fn Improviser.search_for_trap(edit self, patience: Positive, max_size: Int) {
+  proved require @trap is none and @preferences.patience == patience
+  claim terminates
+  claim identical(self, Improviser { ..old self, trap: @trap, stay: @stay })
+  claim if @trap is none { identical(@stay, old @stay) } else { @has_noticed_trap() }
+  claim @has_no_older_stay_than(old self)
+  claim if @trap is none {
+    every trap: List<Size> {
+      not (@is_trap(trap) and @has_stayed_in(trap, 1) and trap.size <= max_size)
+    }
+  }
+
+  step = @ruts.step_count
+  min_context = @preferences.min_context
+  spec paths = paths_in(@keys(), @bans, min_context)
+  proof traps_lead_on(paths, patience, max(@run.end - 1, 0))
+  start = @position_to_search_from() else return
+  positions = find_trap(@oracle, @bans, min_context, patience, start, max_size) else return
   since = @ruts.within_since(positions)
+  goes_on = edit @stay is some(stay)
+    and stay.is_for(min_context, patience)
+    and stay.go_on_in(positions, step)
+  if not goes_on {
+    entry = if @has_banned_since(since) { none } else { some(since) }
+    @stay = Stay.new(positions, min_context, patience, entry, step)
+  }
+
   @trap = Trap { positions, since, min_context, patience }
+}
+
+// A ban may have taken the last position out of the trap, and left the walk nowhere else to go.
+fn Improviser.position_to_search_from(self) -> Size? {
+  spec paths = paths_in(@keys(), @bans, @preferences.min_context)
+  claim if result is some(start) {
+    start < @items.size
+      and @run.end > 0
+      and (start == @run.end - 1 or paths.is_step(@run.end - 1, start))
+  } else {
+    @run.end == 0 or every next: Size { not paths.is_step(@run.end - 1, next) }
+  }
+
+  if @run.end == 0 { return none }
+  if not @has_banned_since(@ruts.step_count) { return @run.end - 1 }
+  @oracle.places_like(@run.end, @preferences.min_context)
+    .first_where(place => place < @items.size and not @is_banned(place))
+}
+
+fn Improviser.has_banned_since(self, step: Size) -> Bool {
+  @last_ban is some(last) and last >= step
 }
 
 fn lowest_bit(number: Size) -> Int { number & (-number) }
@@ -354,20 +484,35 @@ fn Improviser.is_in_trap(self, position: Size) -> Bool {
 
 // A closed loop is left within twice the patience, so waiting that long lets its rule go first.
 fn Improviser.is_tired_of_trap(self) -> Bool {
-  @trap is some(trap)
-    and (@ruts.step_count - trap.since - trap.positions.list.size) / 2 >= trap.patience
+  trap = @trap else return false
+  step = @ruts.step_count
+  size = trap.positions.list.size
+  if (step - trap.since - size) / 2 >= trap.patience { return true }
+
+  // A ban may have cut that count short, by taking something that was played out of the trap.
+  @has_banned_since(trap.since)
+    and @stay is some(stay)
+    and step - stay.noticed_at >= size
+    and stay.is_due(step)
+}
+
+fn Improviser.was_just_held_by(self, guide: Label?) -> Bool {
+  claim if guide is none { not result }
+
+  @stay is some(stay) and stay.was_just_held_by(guide, @ruts.step_count)
 }
 
 // Says whether the guide keeps the walk in a trap that it's tired of.
 fn Improviser.is_held_by(edit self, guide: Label?) -> Bool {
   claim terminates
-  claim identical(self, Improviser { ..old self, trap: @trap })
+  claim identical(self, Improviser { ..old self, trap: @trap, stay: @stay })
   claim if old @trap is some(before) {
     @trap is some(trap) and identical(trap, Trap { ..before, own_labels: trap.own_labels })
   } else {
     @trap is none
   }
 
+  claim @has_no_older_stay_than(old self)
   claim if guide is none { not result }
 
   if not @is_tired_of_trap() { return false }
@@ -376,6 +521,7 @@ fn Improviser.is_held_by(edit self, guide: Label?) -> Bool {
   if trap.own_labels.has(label) { return true }
   if not trap.owns(label, @labels, @bans) { return false }
   trap.own_labels.push(label)
+  if edit @stay is some(stay) { stay.hold(label, @ruts.step_count, @items.size) }
   true
 }
 
@@ -653,6 +799,33 @@ pub spec fn Improviser.is_time_to_leave(self, trap: [Size]) -> Bool {
     and @only_a_break_leaves(trap)
 }
 
+pub spec fn Improviser.may_break_out_of(self, trap: [Size]) -> Bool {
+  @has_heard_out(trap) and @only_a_break_leaves(trap)
+}
+
+// The walk is in a real trap, and has played its size and twice the patience there. But a ban since
+// it last played anything else may have taken that out of the trap. Then it's enough that the stay
+// was noticed at least the trap's size in steps ago.
+pub spec fn Improviser.has_heard_out(self, trap: [Size]) -> Bool {
+  @is_trap(trap)
+    and @run.end > 0
+    and paths_in(@keys(), @bans, @preferences.min_context).leads_into(@run.end - 1, trap)
+    and @preferences.patience is some(steps)
+    and (@has_stayed_in(trap, trap.size + 2 * steps)
+      or (@last_ban is some(banned_at)
+        and @has_stayed_in(trap, @heard().size - banned_at)
+        and @stay is some(stay)
+        and stay.noticed_at + trap.size <= @heard().size))
+}
+
+// Any stay is the one that `before` had, or has just been noticed.
+spec fn Improviser.has_no_older_stay_than(self, before: Improviser<Item, K, Label>) -> Bool {
+  if @stay is some(stay) {
+    stay.noticed_at == @heard().size
+      or (before.stay is some(earlier) and earlier.noticed_at == stay.noticed_at)
+  }
+}
+
 // In a rut, the break has to leave that too.
 pub spec fn Improviser.only_a_break_leaves(self, trap: [Size]) -> Bool {
   (every other in 0..@items.size {
@@ -663,6 +836,14 @@ pub spec fn Improviser.only_a_break_leaves(self, trap: [Size]) -> Bool {
         and not trap.has(other)
         and not (@ruts.is_in_rut(@preferences.patience) and @is_repeat(other))
     }
+}
+
+// Only claims call this. It's no spec function, since those can't rely on a call that edits.
+fn Improviser.after_looking(self) -> Improviser<Item, K, Label> {
+  var looked = self
+  looked.look_for_trap()
+  looked.look_again_if_due()
+  looked
 }
 
 spec fn Improviser.can_break_out_of_trap(self) -> Bool {

@@ -48,6 +48,12 @@ pub fn find_loop<K: Key + Copy + Owned>(
     // The way from `start` leads into a loop, but doesn't come back.
     if not tried.add(first) { break }
 
+    prove every position in matches {
+      if keys[position] == keys[first] {
+        position == first or have_same_context(keys, position + 1, first + 1, min_context)
+      }
+    }
+
     positions.extend(matches.filter(position => oracle.keys[position] == oracle.keys[first]))
     place = first + 1
     if oracle.contexts_match(start, place, min_context) {

@@ -94,6 +94,7 @@ fn Improviser.plan_step(
   @look_for_trap()
   spec var exit = Exit { is_from_rut: false, trap: [] }
   if at == 0 {
+    @look_again_if_due()
     guide = tables.chart.guides[0]
     way_out = @way_out(guide, edit rng)
     spec exit = @exit_for(way_out)
@@ -138,13 +139,14 @@ fn possible_positions(costs: [Cost]) -> List<Size> {
 // Says whether a single step with this guide would have to leave a rut, a trap or both.
 fn Improviser.way_out(edit self, guide: Label?, edit rng: random.Rng) -> Wish<Label> {
   proved require @trap is none or @has_noticed_trap()
-  claim identical(self, Improviser { ..old self, trap: @trap })
+  claim identical(self, Improviser { ..old self, trap: @trap, stay: @stay })
   claim if old @trap is some(before) {
     @trap is some(trap) and identical(trap, Trap { ..before, own_labels: trap.own_labels })
   } else {
     @trap is none
   }
 
+  claim @has_no_older_stay_than(old self)
   claim if @must_leave_rut(guide) { result.must_be_fresh }
   claim if result.must_be_fresh { @must_leave_rut(guide) or result.must_leave_trap }
   claim if result.must_leave_trap { @is_tired_of_trap() }
@@ -264,6 +266,7 @@ pub spec fn Improviser.has_same_setup(self, later: Improviser<Item, K, Label>) -
     is_new_phrase: later.is_new_phrase,
     ruts: later.ruts,
     trap: later.trap,
+    stay: later.stay,
   })
 }
 
@@ -361,12 +364,6 @@ pub spec fn Improviser.is_due(self, exit: Exit, guide: Label?) -> Bool {
         every position in trap { exit.trap.has(position) }
       }
     }
-}
-
-pub spec fn Improviser.has_heard_out(self, trap: [Size]) -> Bool {
-  @is_trap(trap)
-    and @preferences.patience is some(steps)
-    and @has_stayed_in(trap, trap.size + 2 * steps)
 }
 
 // A route only counts if no other's first step has a lower rank. Staying in a rut is the worse.

@@ -52,8 +52,7 @@ fn Improviser.can_quote(self, start: Size, end: Size) -> Bool {
 
   run_before = if start == @run.end { @run.length } else { 0 }
   end <= @items.size
-    and not @is_banned(start)
-    and @bans.next_edge(start, end) == end
+    and @bans.is_set(start, end, false)
     and run_before + (end - start) <= @preferences.max_run
 }
 

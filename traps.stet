@@ -228,6 +228,11 @@ spec fn Paths.reaches_in(self, from: Size, to: Size, steps: Int) -> Bool {
   any via: Size { @reaches_in(from, via, steps - 1) and @is_step(via, to) }
 }
 
+// Says that a copy or a jump leads from `from` to one of `positions`.
+pub spec fn Paths.leads_into(self, from: Size, positions: [Size]) -> Bool {
+  any to in positions { @is_step(from, to) }
+}
+
 pub spec fn Paths.is_step(self, from: Size, to: Size) -> Bool {
   leads_to(@keys, @bans, @min_context, from + 1, to)
 }

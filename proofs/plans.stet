@@ -83,7 +83,7 @@ proof fn rut_ignores_trap<Item: Copy + Owned, K: Key + Copy + Owned, Label: Equa
   looked: Improviser<Item, K, Label>,
   guide: Label?,
 ) {
-  require identical(looked, Improviser { ..start, trap: looked.trap })
+  require identical(looked, Improviser { ..start, trap: looked.trap, stay: looked.stay })
   claim start.must_leave_rut(guide) == looked.must_leave_rut(guide)
 
   prove every position: Size {
@@ -114,7 +114,8 @@ proof fn tired_trap_is_heard_out<Item: Copy + Owned, K: Key + Copy + Owned, Labe
   start: Improviser<Item, K, Label>,
   looked: Improviser<Item, K, Label>,
 ) {
-  require identical(looked, Improviser { ..start, trap: looked.trap })
+  require identical(looked, Improviser { ..start, trap: looked.trap, stay: looked.stay })
+  require looked.has_no_older_stay_than(start)
   require looked.has_noticed_trap()
     or (looked.trap is none and every trap: List<Size> {
       not (looked.is_trap(trap) and looked.has_stayed_in(trap, 1) and start.notices_trap(trap.size))

@@ -4,15 +4,13 @@ part of improvise
 proof fn trap_can_be_played<Item: Copy + Owned, K: Key + Copy + Owned, Label: Equal + Copy + Owned>(
   player: Improviser<Item, K, Label>,
 ) {
-  claim if player.trap is not none { player.run.end > 0 and player.may_play(player.run.end - 1) }
+  claim if player.trap is not none {
+    any position in 0..player.items.size { player.may_play(position) }
+  }
 
   if player.trap is some(trap) {
-    trap_is_closed(
-      paths_in(player.keys(), player.bans, trap.min_context),
-      trap.patience,
-      trap.positions.list,
-      player.run.end - 1,
-    )
+    spec paths = paths_in(player.keys(), player.bans, trap.min_context)
+    trap_can_be_entered(paths, trap.patience, trap.positions.list)
   }
 }
 
@@ -31,7 +29,8 @@ proof fn there_is_one_trap<Item: Copy + Owned, K: Key + Copy + Owned, Label: Equ
 
   if player.trap is some(trap) {
     spec paths = paths_in(player.keys(), player.bans, trap.min_context)
-    trap_has_one_size(paths, trap.patience, player.run.end - 1, trap.positions.list)
+    traps_lead_on(paths, trap.patience, player.run.end - 1)
+    leads_into_one_trap(paths, trap.patience, player.run.end - 1, trap.positions.list)
   }
 }
 
@@ -140,11 +139,12 @@ pub proof fn traps_are_apart<Item: Copy + Owned, K: Key + Copy + Owned, Label: E
   require player.preferences.patience is some(steps) and steps == patience
   require player.is_trap(trap), player.has_stayed_in(trap, 1)
   claim every other: List<Size> {
-    if player.is_time_to_leave(other) {
+    if player.may_break_out_of(other) {
       every position in trap { other.has(position) }
     }
   }
 
   spec paths = paths_in(player.keys(), player.bans, player.preferences.min_context)
-  trap_has_one_size(paths, patience, player.run.end - 1, trap)
+  traps_lead_on(paths, patience, player.run.end - 1)
+  leads_into_one_trap(paths, patience, player.run.end - 1, trap)
 }

@@ -331,6 +331,17 @@ pub proof fn trap_has_one_size<K: Exact + Equal>(
   }
 }
 
+pub proof fn trap_can_be_entered<K: Exact + Equal>(paths: Paths<K>, patience: Int, trap: [Size]) {
+  require paths.is_trap(trap, patience), patience >= 0
+  claim every position in trap { position < paths.keys.size and not paths.bans.has(position) } by {
+    trap_is_closed(paths, patience, trap, position)
+  }
+
+  claim any outside in 0..paths.keys.size {
+    paths.bans.allows(outside) and not trap.any(position => position == outside)
+  }
+}
+
 pub proof fn trap_is_closed<K: Exact + Equal>(
   paths: Paths<K>,
   patience: Int,
@@ -349,6 +360,50 @@ pub proof fn trap_is_closed<K: Exact + Equal>(
   }
 
   steps_extend_paths(paths, from)
+}
+
+// From a position in a trap there's always a step, and each one stays in the trap.
+pub proof fn traps_lead_on<K: Exact + Equal>(paths: Paths<K>, patience: Int, from: Size) {
+  require patience >= 0
+  claim every trap: List<Size> {
+    if paths.is_trap(trap, patience) and trap.has(from) {
+      paths.leads_into(from, trap) and every to: Size {
+        if paths.is_step(from, to) { trap.has(to) }
+      }
+    }
+  } by {
+    trap_is_closed(paths, patience, trap, from)
+    if not paths.leads_into(from, trap) { holds_where_reached(paths, from, _ => false) }
+  }
+}
+
+// Traps that one position leads into are the same.
+pub proof fn leads_into_one_trap<K: Exact + Equal>(
+  paths: Paths<K>,
+  patience: Int,
+  from: Size,
+  trap: [Size],
+) {
+  require paths.is_trap(trap, patience), paths.leads_into(from, trap), patience >= 0
+  claim every other: List<Size> {
+    if paths.is_trap(other, patience) and paths.leads_into(from, other) {
+      other.size == trap.size and every position: Size { other.has(position) == trap.has(position) }
+    }
+  } by {
+    prove every inside in trap {
+      every to in other {
+        if paths.is_step(from, inside) and paths.is_step(from, to) {
+          other.size == trap.size
+            and every position: Size { other.has(position) == trap.has(position) }
+        }
+      }
+    } by {
+      trap_has_all_matches(paths, patience, trap, inside)
+      prove trap.has(to)
+      trap_is_closed(paths, patience, trap, to)
+      trap_has_one_size(paths, patience, to, trap)
+    }
+  }
 }
 
 // Whatever led to `position` also leads to the places that match it.

@@ -3,7 +3,7 @@
 import improvise { Improviser, Move, Positive, Preferences, Step }
 import random
 import ./route_model { Faults, Request, RouteModel }
-import ./trap_model { all_traps }
+import ./trap_model { all_traps, is_seamless }
 
 type Player = Improviser<Text, Int, Int>
 
@@ -19,6 +19,9 @@ data Judge {
   // it.
   loop_passages: Set<List<Int>> = Set(),
   closed_loop: Set<Int> = Set(),
+  // For each position, how many steps had been played when a change last found it in a trap.
+  trapped_until: Map<Int, Int> = Map(),
+  last_ban: Int = 0,
   has_restarted: Bool = false,
   // The moves that were made in a rut, to show that a test reaches them.
   moves_in_ruts: Set<Move> = Set(),
@@ -89,11 +92,37 @@ fn Judge.positions_of(self, passages: Set<List<Int>>) -> Set<Int> {
   positions
 }
 
-// Returns the trap where the walk has just played its size in steps, if there is one.
+fn Judge.traps(self, preferences: Preferences) -> List<Set<Int>> {
+  patience = preferences.patience else return []
+  all_traps(@source.map(entry => entry.key), @banned, preferences.min_context, patience)
+}
+
+// Comes before each change to the source or the bans.
+fn Judge.note_traps(edit self, preferences: Preferences) {
+  if @heard.is_empty() { return }
+  for trap in @traps(preferences) {
+    for position in trap { @trapped_until[position] = @heard.size }
+  }
+}
+
+// Counts the last steps that are in the trap, or were in one and came before a ban.
+fn Judge.steps_in(self, trap: Set<Int>) -> Int {
+  for step, position in reverse @heard {
+    was_trapped = step < @last_ban and @trapped_until.get(position) is some(until) and step < until
+    if not trap.has(position) and not was_trapped { return @heard.size - 1 - step }
+  }
+
+  @heard.size
+}
+
+// Returns the trap that the walk is in, if it has just played its size in steps there.
 fn Judge.heard_out_trap(self, preferences: Preferences) -> Set<Int>? {
-  patience = try preferences.patience
-  traps = all_traps(@source.map(entry => entry.key), @banned, preferences.min_context, patience)
-  traps.first_where(trap => @heard.last_items(trap.size).count(at => trap.has(at)) == trap.size)
+  last = try @heard.last()
+  keys = @source.map(entry => entry.key)
+  @traps(preferences).first_where(trap => {
+    trap.any(position => is_seamless(keys, last + 1, position, preferences.min_context))
+      and @steps_in(trap) >= trap.size
+  })
 }
 
 // Keeps the choices that are wanted, unless none is.
@@ -209,7 +238,8 @@ fn Judge.first_steps(
 
   trap = @heard_out_trap(preferences) else return choices
   due = trap.size + 2 * (preferences.patience else panic("a trap needs a patience"))
-  if @heard.last_items(due).count(position => trap.has(position)) < due { return choices }
+  is_cut_short = @heard.last_items(@steps_in(trap)).any(position => not trap.has(position))
+  if @steps_in(trap) < due and not is_cut_short { return choices }
   for number in 0..300 {
     if trap.has(try_step(player, u64(number), guide)) { return choices }
   }
@@ -308,10 +338,24 @@ fn quote_at_random(edit player: Player, edit judge: Judge, edit rng: random.Rng)
 }
 
 fn learn(edit player: Player, edit judge: Judge, key: Int, label: Int?) {
+  judge.note_traps(player.preferences)
   entry = Entry { item: "item {judge.source.size}", key, label }
   player.learn(entry.item, entry.key, entry.label)
   judge.source.push(entry)
   judge.closed_loop = judge.positions_of(judge.loop_passages)
+}
+
+fn ban(edit player: Player, edit judge: Judge, start: Size, end: Size) {
+  judge.note_traps(player.preferences)
+  judge.last_ban = judge.heard.size
+  player.ban(start, end)
+  for position in start..end { judge.banned.add(position) }
+}
+
+fn unban(edit player: Player, edit judge: Judge, start: Size, end: Size) {
+  judge.note_traps(player.preferences)
+  player.unban(start, end)
+  judge.banned.retain(position => position < start or position >= end)
 }
 
 fn play(edit player: Player, edit judge: Judge, number: u64, guide: Int?) {
@@ -358,11 +402,9 @@ fn run_busy_session(seed: u64, has_plans: Bool = false, has_quotes: Bool = false
         start = rng.below(judge.source.size + 2)
         end = start + rng.below(8)
         if rng.chance(0.4) {
-          player.ban(start, end)
-          for position in start..end { judge.banned.add(position) }
+          ban(edit player, edit judge, start, end)
         } else {
-          player.unban(start, end)
-          judge.banned.retain(position => position < start or position >= end)
+          unban(edit player, edit judge, start, end)
         }
       }
       6..=13 if judge.source.size < max_size => {
@@ -461,14 +503,8 @@ fn run_trapped_session(seed: u64, has_plans: Bool = false, has_quotes: Bool = fa
       0 => player.preferences.min_context = rng.between(0, 3)
       1 => player.preferences.patience = if rng.chance(0.8) { rng.between(2, 14) } else { none }
       2 => learn(edit player, edit judge, rng.between(5, 7), random_label(edit rng))
-      3 | 4 => {
-        player.ban(position, position + 1)
-        judge.banned.add(position)
-      }
-      5 => {
-        player.unban(position, 1 << 56)
-        judge.banned.retain(other => other < position)
-      }
+      3 | 4 => ban(edit player, edit judge, position, position + 1)
+      5 => unban(edit player, edit judge, position, 1 << 56)
       6..=9 => {
         player.restart()
         judge.has_restarted = true

@@ -342,6 +342,60 @@ test "bans between steps don't bring back a trap that has gone" {
   }
 }
 
+test "a ban or an unban that changes nothing changes no step" {
+  var player = song(chorus())
+  player.ban(0, 5)
+  var untouched = copy player
+  for number in 0..1000 {
+    player.ban(1, 4)
+    player.unban(5, 1 << 56)
+    expect player.next(u64(number)) == untouched.next(u64(number))
+  }
+}
+
+test "a ban on whatever was just played doesn't keep the walk in a trap" {
+  var player = song(chorus()), steps = List<Step<Int>>()
+  for turn in 0..2000 {
+    steps += play(edit player, 1, turn)
+    player.unban(0, 320)
+    player.ban(steps[turn].position, steps[turn].position + 1)
+  }
+
+  expect has_no_break(steps[..118]) and longest_stay(steps, 202, 319) <= 450
+}
+
+test "a walk that's overdue leaves as soon as its guide stops holding it" {
+  var player = song(chorus())
+  player.ban(320, 321)
+  _ = play(edit player, 1, 1)
+  for turn in 0..500 {
+    teach(edit player, [1000 + turn], if turn % 3 == 0 { "solo" } else { "coda" })
+    expect has_no_break(play(edit player, 1, turn, guide: "chorus"))
+  }
+
+  // In a source of this size, a guide that holds the walk is checked at every third step.
+  teach(edit player, [2000], "chorus")
+  expect not has_no_break(play(edit player, 3, 1, guide: "chorus"))
+}
+
+test "a quote from outside a trap starts the count again, even if it's then banned" {
+  var player = tired_of_chorus()
+  player.ban(0, 1)
+  _ = player.quote(200, 202)
+  player.ban(200, 202)
+  expect has_no_break(play(edit player, 118, 1))
+}
+
+test "a trap that's learned after another gets its own count" {
+  var player = tired_of_chorus()
+  teach(edit player, List.filled_by(120, at => 1000 + at % 40), "coda")
+  player.preferences.max_run = 1000
+  _ = player.quote(319, 440)
+  player.ban(0, 1)
+  player.ban(320, 322)
+  expect has_no_break(play(edit player, 60, 1))
+}
+
 // A motif, several times over with a few slips. Its keys may or may not be in other sections too.
 fn random_section(edit rng: random.Rng) -> List<Int> {
   lowest = 10 * rng.below(5)
