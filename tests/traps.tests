@@ -226,6 +226,33 @@ test "a guide to the trap's own label holds plans there too" {
   expect breaks_to_below(play_plans(edit player, 1, 1)[..1], 202)
 }
 
+// Each plan is guided once to "chorus", and then 15 times to `rest`.
+fn plan_changes(guidance: Guidance, rest: Text?) -> List<Step<Int>> {
+  var player = song(chorus()), rng = random.new(1), steps = List<Step<Int>>()
+  player.preferences.guidance = guidance
+  guides = List.filled_by(16, at => if at == 0 { some(Text("chorus")) } else { rest })
+  for _ in 0..1250 {
+    steps += player.plan(rng.next(), guides) else panic("there was no route")
+  }
+
+  steps
+}
+
+test "a plan's first guide doesn't hold it in a trap against its others" {
+  steps = plan_changes(:prefer, "verse")
+  expect has_no_break(steps[..118]) and longest_stay(steps, 202, 319) <= 466
+}
+
+test "it does hold it if the others ask for nothing outside" {
+  expect has_no_break(plan_changes(:prefer, each<Text?>("chorus", none)))
+}
+
+test "a plan that insists on those guides has no miss" {
+  for at, step in plan_changes(:insist, "verse") {
+    expect step.label == if at % 16 == 0 { "chorus" } else { "verse" }
+  }
+}
+
 fn tired_of_chorus() -> Player {
   var player = song(chorus())
   expect player.plan(1, List<Text?>.filled(500, none)) is some(steps) and has_no_break(steps)
