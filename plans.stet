@@ -23,9 +23,9 @@ pub fn Improviser.plan(
     start.are_true_steps(steps) and start.leads_by(route_of(steps), self)
   }
 
-  claim if result is some(steps) and guides.first() is some(guide) {
+  claim if result is some(steps) and not guides.is_empty() {
     any exit: Exit {
-      start.is_due(exit, guide) and start.is_best(route_of(steps), guides, ending, exit)
+      start.is_due(exit, guides) and start.is_best(route_of(steps), guides, ending, exit)
     }
   }
 
@@ -100,7 +100,7 @@ fn Improviser.plan_step(
     spec exit = @exit_for(way_out)
     proof rut_ignores_trap(start, self, guide)
     proof tired_trap_is_heard_out(start, self)
-    prove start.is_due(exit, guide)
+    prove start.is_due(exit, tables.chart.guides)
     choices = @keep_ways_out(choices, way_out)
   }
 
@@ -355,15 +355,24 @@ pub spec fn Improviser.must_leave_rut(self, guide: Label?) -> Bool {
 }
 
 // This leaves open which guides hold the walk in a trap that it's tired of.
-pub spec fn Improviser.is_due(self, exit: Exit, guide: Label?) -> Bool {
+pub spec fn Improviser.is_due(self, exit: Exit, guides: [Label?]) -> Bool {
+  guide = guides.first() else return false
   (if @must_leave_rut(guide) { exit.is_from_rut })
     and (if exit.is_from_rut { @must_leave_rut(guide) or not exit.trap.is_empty() })
     and (exit.trap.is_empty() or @has_heard_out(exit.trap))
     and every trap: List<Size> {
-      if guide is none and @is_time_to_leave(trap) {
+      if @is_time_to_leave(trap) and (guide is none or @calls_out_of(trap, guides)) {
         every position in trap { exit.trap.has(position) }
       }
     }
+}
+
+// A preferred label is on something unbanned outside the trap, and on nothing inside.
+pub spec fn Improviser.calls_out_of(self, trap: [Size], guides: [Label?]) -> Bool {
+  @preferences.guidance == :prefer and any guide in guides {
+    (any position in 0..@items.size { @has_label(position, guide) and not @is_banned(position) })
+      and every position in trap { not @has_label(position, guide) }
+  }
 }
 
 // A route only counts if no other's first step has a lower rank. Staying in a rut is the worse.

@@ -48,7 +48,7 @@ spec fn Improviser.is_best_start(self, chart: Chart<Label>, first: Size) -> Bool
   opaque
 
   chart.guides.size > 0 and any exit: Exit {
-    @is_due(exit, chart.guides[0]) and @starts_best(chart, first, exit)
+    @is_due(exit, chart.guides) and @starts_best(chart, first, exit)
   }
 }
 
@@ -299,7 +299,7 @@ proof fn whole_course_is_best<Item: Copy + Owned, K: Key + Copy + Owned, Label: 
     player.is_on_course(chart, route)
   claim player.is_route(route, route.size, ending)
   claim any exit: Exit {
-    player.is_due(exit, chart.guides[0]) and player.is_best(route, chart.guides, ending, exit)
+    player.is_due(exit, chart.guides) and player.is_best(route, chart.guides, ending, exit)
   }
 
   best_at_end(chart, player.spot_after(route))

@@ -561,3 +561,42 @@ test "learning, bans and unbans never extend the bound on a trap" (seed: u64) {
 test "stays that reach that bound are met, and judged" {
   expect List.filled_by(60, seed => run_restless_session(u64(seed))).sum() >= 10
 }
+
+fn positions_labeled(player: Player, guide: Text?) -> List<Int> {
+  List
+    .filled_by(player.items.size, at => at)
+    .filter(at => guide is not none and player.labels[at] == guide and not player.is_banned(at))
+}
+
+// A label may be inside the trap, outside it, in both, or only on what's banned.
+test "a plan leaves a trap if any guide asks for what's only outside it" (seed: u64) {
+  var rng = random.new(seed), player = Player.new(Preferences { patience: rng.between(2, 8) })
+  for at in 0..12 { player.learn(-1 - at, -1 - at, "{at / 4}") }
+  for at in 0..32 { player.learn(at % 10, at % 10, "{rng.between(2, 4)}") }
+  player.ban(0, rng.below(5))
+  trap = traps_of(player).first() else panic("the ending is a trap")
+
+  // This ends in the trap, and long past its bound.
+  player.preferences.max_run = 30
+  for _ in 0..5 {
+    _ = player.quote(14, 44) else panic("the trap may be played")
+  }
+
+  for _ in 0..10 {
+    guides = List.filled_by(rng.between(1, 5), _ => if rng.chance(0.8) {
+      some("{rng.below(6)}")
+    } else {
+      none
+    })
+
+    is_called_out = guides.any(guide => {
+      labeled = positions_labeled(player, guide)
+      not labeled.is_empty() and labeled.all(at => not trap.has(at))
+    })
+
+    var tried = copy player, stepping = copy player
+    steps = tried.plan(rng.next(), guides) else panic("there was no route")
+    single = play(edit stepping, 1, 1, guides[0])[0]
+    expect trap.has(steps[0].position) == (trap.has(single.position) and not is_called_out)
+  }
+}
