@@ -45,7 +45,7 @@
 - A restart only moves the walk to the end of the source. If the new phrase begins with the item after the last one played, that's still the same run.
 - Nothing that was learned is ever forgotten.
 - If a plan has to leave both a rut and a trap, and no route's first step leaves both, it leaves the rut if it can, and otherwise the trap.
-- A plan needn't leave a trap that the walk isn't tired of yet, even if a single step would, for a label that's insisted on or by the jump after a restart. Nor need it leave one where its first guide holds the walk.
+- A plan needn't leave a trap that the walk isn't tired of yet, even if a single step would, for a label that's insisted on or by the jump after a restart. Nor need it leave one where its first guide holds the walk, unless it's under `:prefer` and another guide's label is on something unbanned outside the trap, and on nothing inside.
 - A plan's first step out of a rut or a trap may lead straight back in, if that's the best route.
 - A plan's ending outranks its guides and patience, and is worth any break that it takes.
 - A quote that starts with the item after the last one played carries on that run, even after a restart. So the same passage may be refused at one moment and played at another.

@@ -68,7 +68,7 @@ A *route* is any series of that many positions that keeps the bans and the run l
 
 It still improvises. Each step is chosen among the positions from which a best route can be finished. In a rut it avoids repeats if it can, then it puts off a break if it can, and then continuity and recency weigh what's left.
 
-Planned steps count as played, so mix plans freely with the other calls. If patience would make a single step with the first guide leave a rut or a trap, only the routes that start by leaving it count, unless there are none. Otherwise patience never costs a plan a break or a miss, so a long plan may overstay in a trap.
+Planned steps count as played, so mix plans freely with the other calls. If patience would make a single step with the first guide leave a rut or a trap, only the routes that start by leaving it count, unless there are none. Under `:prefer`, the first guide can't hold a plan in a trap if another asks for a label that's on something unbanned outside it, and on nothing inside. Otherwise patience never costs a plan a break or a miss, so a long plan may overstay in a trap.
 
 ## Quoting a passage
 
@@ -147,7 +147,7 @@ For a plan:
 
 - It plays a route of the length and ending that you asked for. It returns none only if there's no route at all. Then, or with an empty list, nothing changes.
 - No other route does better, unless patience rules that route out by its first step. Patience can only do that when a single step would have to leave a rut, or when the walk has just spent a trap's size plus twice the patience in that trap, with the same exception for bans.
-- If a single step would have to leave a rut, the plan starts by leaving it, if any route does. With no first guide, the same goes for a trap that a single step would break out of, though the rut comes first.
+- If a single step would have to leave a rut, the plan starts by leaving it, if any route does. The same goes for a trap that an unguided single step would break out of, if the plan has no first guide, or prefers a label that's only outside the trap. The rut comes first, though.
 
 For a quote:
 
@@ -171,7 +171,7 @@ The claims are in improvise.stet, plans.stet, quotes.stet, routes.stet, sliding_
 - That closed loops are found, and so left in time, even amid learning, bans and unbans.
 - That a trap is left within its bound amid learning, bans and unbans, and that the walk has then played its size in steps there.
 - Which guiding labels hold the walk in a trap, and that the others let it out.
-- Whether a plan has to leave a trap, if it has a first guide or follows a restart.
+- Whether a plan has to leave a trap, if it has any other first guide, follows a restart, or comes after a change that the walk hasn't looked into yet.
 - How a plan chooses among its best routes.
 - That planned and quoted steps count toward ruts, and toward noticing loops and traps. So after a plan or a quote, the proved rules on ruts rest on a count of repeats that's only tested.
 - That the oracle takes linear space, on sources of up to 50,000 items.

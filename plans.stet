@@ -95,17 +95,19 @@ fn Improviser.plan_step(
   spec var exit = Exit { is_from_rut: false, trap: [] }
   if at == 0 {
     @look_again_if_due()
-    guide = tables.chart.guides[0]
-    way_out = @way_out(guide, edit rng)
+    way_out = @way_out(tables.chart.guides, edit rng)
     spec exit = @exit_for(way_out)
-    proof rut_ignores_trap(start, self, guide)
-    proof tired_trap_is_heard_out(start, self)
+    proof rut_ignores_trap(start, self, tables.chart.guides[0])
+    proof tired_trap_is_heard_out(start, self, tables.chart.guides)
     prove start.is_due(exit, tables.chart.guides)
     choices = @keep_ways_out(choices, way_out)
   }
 
   position = @choose_among(cheapest(choices, costs), tables.chart.groups, edit rng)
-  prove if at == 0 { start.starts_best(tables.chart, position, exit) }
+  prove if at == 0 { start.starts_best(tables.chart, position, exit) } by {
+    cheapest_exit_starts_best(start, self, tables.chart, exit, costs, choices, position)
+  }
+
   @step_to(position)
 }
 
@@ -136,8 +138,36 @@ fn possible_positions(costs: [Cost]) -> List<Size> {
   List.filled_by(costs.size, position => Size(position)).filter(at => costs[at] < impossible)
 }
 
-// Says whether a single step with this guide would have to leave a rut, a trap or both.
-fn Improviser.way_out(edit self, guide: Label?, edit rng: random.Rng) -> Wish<Label> {
+// Says whether the walk is tired of a trap, and a guide prefers a label that's only outside it.
+fn Improviser.is_called_out_of_trap(self, guides: [Label?]) -> Bool {
+  claim result == @is_called_out(guides)
+
+  @preferences.guidance == :prefer
+    and @is_tired_of_trap()
+    and guides.any(guide => @is_only_outside_trap(guide))
+}
+
+fn Improviser.is_only_outside_trap(self, guide: Label?) -> Bool {
+  claim if @trap is some(trap) { result == @is_only_outside(trap.positions.list, guide) }
+
+  var is_outside = false
+  for position, label in @labels {
+    invariant is_outside
+      == any other in 0..position { @has_label(other, guide) and not @is_banned(other) }
+    invariant every other in 0..position { not (@has_label(other, guide) and @is_in_trap(other)) }
+
+    if guide is none or label != guide { continue }
+    if @is_in_trap(position) { return false }
+    if not @is_banned(position) { is_outside = true }
+  }
+
+  is_outside
+}
+
+// Says whether a plan has to start by leaving a rut, a trap or both. Unless its guides call it out
+// of a trap, that's whatever a single step with the first one would have to leave.
+fn Improviser.way_out(edit self, guides: [Label?], edit rng: random.Rng) -> Wish<Label> {
+  require not guides.is_empty()
   proved require @trap is none or @has_noticed_trap()
   claim identical(self, Improviser { ..old self, trap: @trap, stay: @stay })
   claim if old @trap is some(before) {
@@ -147,14 +177,17 @@ fn Improviser.way_out(edit self, guide: Label?, edit rng: random.Rng) -> Wish<La
   }
 
   claim @has_no_older_stay_than(old self)
-  claim if @must_leave_rut(guide) { result.must_be_fresh }
-  claim if result.must_be_fresh { @must_leave_rut(guide) or result.must_leave_trap }
+  claim if @must_leave_rut(guides[0]) { result.must_be_fresh }
+  claim if result.must_be_fresh { @must_leave_rut(guides[0]) or result.must_leave_trap }
   claim if result.must_leave_trap { @is_tired_of_trap() }
-  claim if guide is none and @can_break_out_of_trap() { result.must_leave_trap }
+  claim if @is_called_out(guides) { result.must_leave_trap }
+  claim if guides[0] is none and @can_break_out_of_trap() { result.must_leave_trap }
 
+  guide = guides[0]
   is_held = @is_held_by(guide)
   is_in_rut = @ruts.is_in_rut(@preferences.patience)
-  if not is_held and @choose_trap_exit(guide, edit rng) is not none {
+  single_leaves = not is_held and @choose_trap_exit(guide, edit rng) is not none
+  if single_leaves or @is_called_out_of_trap(guides) {
     return Wish { label: none, must_be_fresh: is_in_rut, must_leave_trap: true }
   }
 
@@ -367,12 +400,18 @@ pub spec fn Improviser.is_due(self, exit: Exit, guides: [Label?]) -> Bool {
     }
 }
 
-// A preferred label is on something unbanned outside the trap, and on nothing inside.
+spec fn Improviser.is_called_out(self, guides: [Label?]) -> Bool {
+  @is_tired_of_trap() and @trap is some(trap) and @calls_out_of(trap.positions.list, guides)
+}
+
+// One of the guides prefers a label that's on something unbanned, and on nothing in the trap.
 pub spec fn Improviser.calls_out_of(self, trap: [Size], guides: [Label?]) -> Bool {
-  @preferences.guidance == :prefer and any guide in guides {
-    (any position in 0..@items.size { @has_label(position, guide) and not @is_banned(position) })
-      and every position in trap { not @has_label(position, guide) }
-  }
+  @preferences.guidance == :prefer and any guide in guides { @is_only_outside(trap, guide) }
+}
+
+pub spec fn Improviser.is_only_outside(self, trap: [Size], guide: Label?) -> Bool {
+  (any position in 0..@items.size { @has_label(position, guide) and not @is_banned(position) })
+    and every position in trap { not @has_label(position, guide) }
 }
 
 // A route only counts if no other's first step has a lower rank. Staying in a rut is the worse.

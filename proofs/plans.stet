@@ -113,6 +113,7 @@ proof fn rut_ignores_trap<Item: Copy + Owned, K: Key + Copy + Owned, Label: Equa
 proof fn tired_trap_is_heard_out<Item: Copy + Owned, K: Key + Copy + Owned, Label: Equal + Copy + Owned>(
   start: Improviser<Item, K, Label>,
   looked: Improviser<Item, K, Label>,
+  guides: [Label?],
 ) {
   require identical(looked, Improviser { ..start, trap: looked.trap, stay: looked.stay })
   require looked.has_no_older_stay_than(start)
@@ -131,11 +132,47 @@ proof fn tired_trap_is_heard_out<Item: Copy + Owned, K: Key + Copy + Owned, Labe
     }
   }
 
+  claim every trap: List<Size> {
+    if start.is_time_to_leave(trap) and start.calls_out_of(trap, guides) {
+      looked.is_called_out(guides)
+    }
+  }
+
   trap_can_be_played(looked)
   there_is_one_trap(looked)
   prove every trap: List<Size> {
     if start.is_time_to_leave(trap) { looked.is_trap(trap) and looked.has_stayed_in(trap, 1) }
   }
+}
+
+// `kept` are the possible first steps that have the lowest rank.
+proof fn cheapest_exit_starts_best<Item: Copy + Owned, K: Key + Copy + Owned, Label: Equal + Copy + Owned>(
+  start: Improviser<Item, K, Label>,
+  looked: Improviser<Item, K, Label>,
+  chart: Chart<Label>,
+  exit: Exit,
+  costs: [Cost],
+  kept: [Size],
+  first: Size,
+) {
+  require identical(looked, Improviser { ..start, trap: looked.trap, stay: looked.stay })
+  require costs.size == start.items.size, first < costs.size, costs[first] < impossible
+  require every position in 0..costs.size {
+    chart.best_via(0, start.spot(), position) == costs[position]
+  }
+
+  require every other in kept { other < costs.size and costs[first] <= costs[other] }
+  require every other in 0..costs.size {
+    if kept.has(other) {
+      looked.rank(first, exit) == looked.rank(other, exit)
+    } else if costs[other] < impossible {
+      looked.rank(first, exit) < looked.rank(other, exit)
+    }
+  }
+
+  claim start.starts_best(chart, first, exit)
+
+  prove every position: Size { start.rank(position, exit) == looked.rank(position, exit) }
 }
 
 // Routes, a step at a time.

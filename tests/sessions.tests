@@ -223,14 +223,14 @@ fn Judge.hear(edit self, played: Step<Text, Int>?, guide: Int?, preferences: Pre
 fn Judge.first_steps(
   edit self,
   player: Player,
-  guide: Int?,
+  guides: [Int?],
   possible: [Int],
   played: Int,
 ) -> List<Int> {
   preferences = player.preferences
   is_in_rut = @is_in_rut(preferences.patience)
   heard_lately = @heard_lately(preferences)
-  var choices = copy possible
+  var choices = copy possible, guide = guides[0]
   if is_in_rut and not heard_lately.has(try_step(player, 0, guide)) {
     choices = narrow(choices, choices.filter(position => not heard_lately.has(position)))
     @planned_rut_exits += 1
@@ -240,6 +240,15 @@ fn Judge.first_steps(
   due = trap.size + 2 * (preferences.patience else panic("a trap needs a patience"))
   is_cut_short = @heard.last_items(@steps_in(trap)).any(position => not trap.has(position))
   if @steps_in(trap) < due and not is_cut_short { return choices }
+
+  // A guide to what's only outside makes it leave as if it had none, and so leave a rut too.
+  if preferences.guidance == :prefer and guides.any(other => @is_only_outside(trap, other)) {
+    guide = none
+    if is_in_rut and not heard_lately.has(played) {
+      choices = choices.filter(position => not heard_lately.has(position))
+    }
+  }
+
   for number in 0..300 {
     if trap.has(try_step(player, u64(number), guide)) { return choices }
   }
@@ -251,6 +260,13 @@ fn Judge.first_steps(
   if not is_for_trap and trap.has(played) { return choices }
   if is_for_trap { @planned_trap_exits += 1 }
   narrow(choices, choices.filter(position => not trap.has(position)))
+}
+
+fn Judge.is_only_outside(self, trap: Set<Int>, guide: Int?) -> Bool {
+  labeled = List
+    .filled_by(@source.size, at => at)
+    .filter(at => guide is not none and @source[at].label == guide and not @banned.has(at))
+  not labeled.is_empty() and not labeled.any(at => trap.has(at))
 }
 
 fn try_step(player: Player, number: u64, guide: Int?) -> Int {
@@ -285,7 +301,7 @@ fn plan(edit player: Player, edit judge: Judge, number: u64, guides: [Int?], end
     steps = played else return
     var choices = faults.keys()
     if at == 0 {
-      choices = judge.first_steps(before, guide, choices, steps[0].position)
+      choices = judge.first_steps(before, guides, choices, steps[0].position)
     }
 
     fewest = choices.map(position => faults[position]).min()
