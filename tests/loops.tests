@@ -1,6 +1,6 @@
 // Judges the walk as a listener would, by how long it stays in a loop that nothing leads out of. It
 // knows the loop from how it built the source, and nothing of how the package counts repeats.
-import improvise { Improviser, Positive, Preferences }
+import improvise { Guidance, Improviser, Positive, Preferences, Step }
 import random
 
 data Session { player: Improviser<Text, Int>, patience: Positive, loop_keys: List<Int> }
@@ -122,4 +122,25 @@ test "so is a riff" {
   })
 
   expect longest_stay(positions, 202) <= 64
+}
+
+// The verse and then a held note, with a label on the first `labeled` items of that.
+fn play_to_label(guidance: Guidance, labeled: Int) -> List<Step<Int>> {
+  var player = player_of(200, []), rng = random.new(1)
+  player.preferences.guidance = guidance
+  for at in 0..8 {
+    player.learn(0, 0, if at < labeled { "onset" } else { none })
+  }
+
+  List.filled_by(20_000, _ => player.next(rng.next(), "onset") else panic("the player fell silent"))
+}
+
+test "a preferred label that only leads into a held note doesn't hold the walk there" {
+  positions = play_to_label(:prefer, 1).map(step => step.position)
+  expect longest_stay(positions, 202) <= 64 and positions.any(position => position < 200)
+}
+
+test "a label does hold it if it's insisted on, or is on the whole note" {
+  expect play_to_label(:insist, 1).all(step => step.position == 200)
+  expect play_to_label(:prefer, 8).all(step => step.move != :break)
 }
