@@ -880,11 +880,23 @@ pub spec fn Improviser.heeds_guide(self, position: Size, guide: Label?) -> Bool 
   }
 }
 
-// A way out of a rut is only passed over because of the guiding label.
+// The label is just preferred, and is only on items that lead into the closed loop, which no copy
+// or jump would play. So the walk could stay there for ever, and never have it.
+pub spec fn Improviser.is_futile(self, guide: Label?) -> Bool {
+  @preferences.guidance == :prefer
+    and not @ruts.closed_loop.is_empty()
+    and every position in 0..@items.size {
+      if @may_play(position) and @has_label(position, guide) {
+        @ruts.closed_loop.is_led_into_by(position) and not @is_seamless(position)
+      }
+    }
+}
+
+// A way out of a rut is only passed over because of the guiding label, and never a futile one.
 pub spec fn Improviser.heeds_patience(self, position: Size, guide: Label?) -> Bool {
   @leaves_rut(position) or every way_out in 0..@items.size {
     if @may_play(way_out) and @leaves_rut(way_out) {
-      if @has_label(way_out, guide) {
+      not @is_futile(guide) and if @has_label(way_out, guide) {
         // It would be a break for a preferred label, since there's a seamless way out without it.
         @preferences.guidance == :prefer
           and @has_label(position, guide)

@@ -132,6 +132,10 @@ pub spec fn Loop.leaves_something_out(self, size: Int, bans: Bans) -> Bool {
   any position in 0..size { bans.allows(position) and not @covers(position) }
 }
 
+pub spec fn Loop.is_led_into_by(self, position: Size) -> Bool {
+  @covers(position) and not @positions.has(position)
+}
+
 pub spec fn Loop.covers(self, position: Int) -> Bool {
   any other in @positions { position <= other <= position + @lead_in }
 }

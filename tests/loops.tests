@@ -17,7 +17,7 @@ fn draw_session(edit rng: random.Rng) -> Session {
     patience,
   })
 
-  for key in 0..rng.between(1, 30) { player.learn("tune", -1 - key) }
+  for key in 0..rng.between(1, 30) { player.learn("tune", -1 - key, "tune {rng.below(2)}") }
 
   // The loop comes at least twice after its lead-in, and may stop partway round. Its notes
   // may be held, but never for so long that the context can't tell which comes next.
@@ -25,7 +25,8 @@ fn draw_session(edit rng: random.Rng) -> Session {
   note_count = rng.between(1, patience / held_for)
   loop_keys = List.filled_by(note_count * held_for, at => at / held_for)
   for at in 0..min_context + 2 * loop_keys.size + rng.below(200) {
-    player.learn(if at < min_context { "lead-in" } else { "loop" }, loop_keys[at % loop_keys.size])
+    item = if at < min_context { "lead-in" } else { "loop" }
+    player.learn(item, loop_keys[at % loop_keys.size], "{item} {rng.below(2)}")
   }
 
   Session { player, patience, loop_keys }
@@ -76,6 +77,27 @@ test "nor does it while more of it is learned, banned and unbanned" (seed: u64) 
     expect step is not none
     if step?.item == "loop" { steps_in_loop += 1 }
     if step?.item == "tune" { steps_in_loop = 0 }
+    expect steps_in_loop <= 2 * session.patience
+  }
+}
+
+test "nor does it for a preferred label that's nowhere in it" (seed: u64) {
+  var rng = random.new(seed), session = draw_session(edit rng)
+  edit player = session.player
+  guide = rng.choice(["lead-in 0", "lead-in 1", "tune 0", "unknown"])
+  is_planned = rng.chance(0.3)
+
+  // A break that the run limit forces may land on the label, and lead straight back in.
+  var steps_in_loop = 0
+  for _ in 0..300 {
+    step = if is_planned {
+      player.plan(rng.next(), [guide]).map(steps => steps[0])
+    } else {
+      player.next(rng.next(), guide)
+    }
+
+    expect step is not none
+    steps_in_loop = if step?.item == "loop" { steps_in_loop + 1 } else { 0 }
     expect steps_in_loop <= 2 * session.patience
   }
 }
