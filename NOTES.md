@@ -22,12 +22,12 @@
 - Recency favors what was learned lately, whatever was played lately.
 - A rut is worth a break to a single step, which doesn't wait for a seamless way out. If no copy or jump leaves it at the step when patience runs out, the walk breaks, even if one would a step later.
 - A guiding label is a wish unless it's insisted on. Either way, the music goes on when no item has the label.
-- A guiding label may hold the walk in a rut for as long as it's asked for. There's no break out of a rut while the label is only on repeats. And under `:prefer`, if the only seamless ways out lack the label while a seamless step inside the rut has it, the walk stays, even if a break could reach the label elsewhere. `:insist` makes that break.
+- A guiding label may hold the walk in a rut for as long as it's asked for. There's no break out of a rut while the label is only on repeats, unless it's just preferred and only on items that lead into the closed loop, which no copy or jump reaches. Then the walk leaves as it would with no guide, and misses the label. And under `:prefer`, if the only seamless ways out lack the label while a seamless step inside the rut has it, the walk stays, even if a break could reach the label elsewhere. `:insist` makes that break.
 - The item that a jump lands on counts toward the run. With a limit of 1, no two neighbors in the source are played in order.
 - Banned items still count as context, so a jump can land just after a banned range.
 - A jump's context is that of the two places in the source. Just after a break, not all of it has been heard.
 - A place with fewer than `min_context` items before it matches nothing. With a `min_context` of 0, everything matches.
-- A break may land on any position that may be played, including the one that was just played. A single step's break lands on the guiding label if any such position has it.
+- A break may land on any position that may be played, including the one that was just played. A single step's break lands on the guiding label if any such position has it, except when it leaves a closed loop that the label only leads into.
 - Bans and the run limit outrank the guiding label, which outranks patience and continuity. Recency only weighs the choices that are left, and never causes a break.
 - If no copy or jump leads to a preferred label, a rut is still left by any seamless way out.
 - A repeat is judged by the `patience` in force when it's played, so a step with none starts the count again. A restart doesn't.

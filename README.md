@@ -108,7 +108,7 @@ You can change `player.preferences` between any two steps.
 | `guidance` | `:prefer` | If no copy or jump leads to the guiding label, `:prefer` plays another label, and `:insist` makes a break. |
 | `patience` | 32 | After this many repeats in a row, the walk is in a rut, and goes elsewhere, by a break if need be. It also leaves a trap. The guiding label comes first, though, and can hold it in either. With none it stays. |
 
-A repeat is a step that replays a position heard within the last `patience` steps, or that goes round a *closed loop*. That's a passage of up to `patience` keys, such as a held last note, which copies and jumps can only play over and over. However many times the source has it, and even while more of it is being learned, the walk leaves within twice its patience. That doesn't count the `min_context` items that lead in, so a held note may last that many steps longer.
+A repeat is a step that replays a position heard within the last `patience` steps, or that goes round a *closed loop*. That's a passage of up to `patience` keys, such as a held last note, which copies and jumps can only play over and over. However many times the source has it, and even while more of it is being learned, the walk leaves within twice its patience. That doesn't count the `min_context` items that lead in, so a held note may last that many steps longer. A preferred label that's only on those items doesn't hold the walk there, so the break out misses it.
 
 A *trap* is a part of the source that copies and jumps lead all round and never out of, such as a last chorus in a new key, while more than `patience` unbanned items lie outside it. It can be of any length, and a ban can close one too. The walk enjoys a trap for at least as many steps as it has positions, unless something else takes it out, and then leaves by a break. Once it has played 3 × (size + `patience`) steps in a row there, the next single step or plan leaves, unless a guide holds it. Learning, bans and unbans don't extend that, though a trap that grows counts at its new size. A change of `min_context` or `patience` may start the count again.
 
@@ -137,9 +137,9 @@ For a single step:
 
 - `next` returns none only if every position is banned or would make the run too long.
 - Where a copy or jump is possible, it only breaks to do what none of those would: leave a rut, reach a label under `:insist`, or leave a trap. That has to be a trap at that moment, where the walk has just played more than its size in steps. The one exception is if something has been newly banned since the walk last played outside it, since that may have taken those steps out of the trap. Then what's proved is that it's a trap at that moment, that the walk leads into it, and that it noticed a trap at least that many steps ago.
-- It has the guiding label, if anything that may be played does. The one exception is under `:prefer`, when only a break would reach the label and the step is a copy or a jump.
+- It has the guiding label, if anything that may be played does. The exceptions are under `:prefer`, when only a break would reach the label, and either the step is a copy or a jump, or it leaves a rut and the label is only on items that lead into the closed loop.
 - Under `:prefer`, a guide never causes a break: the same step with no guide would have made one too.
-- With no guide, it leaves a rut, if anything may be played that isn't a repeat. With a guide, it only stays because of the label, as NOTES.md describes.
+- With no guide, it leaves a rut, if anything may be played that isn't a repeat. With a guide, it only stays because of the label, as NOTES.md describes, and never for a preferred one that only leads into the closed loop.
 - It counts as a repeat exactly when its position was played within the last `patience` steps, or is in the closed loop that was last found. That loop really was closed when it was found, though learning or an unban may have opened it since. Learning only adds an item to it that has the same key and context as one that's in it.
 - With patience and no guide, the walk plays at most 3 × (size + `patience`) single steps in a row in any trap, while the source, bans and preferences stay the same. That holds whatever was played before, and across restarts.
 

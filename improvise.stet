@@ -578,7 +578,7 @@ fn Improviser.choose_ordinary(self, guide: Label?, edit rng: random.Rng) -> Size
   }
 
   anything = Wish<Label> { label: none }
-  if guide is not none {
+  if guide is not none and not @gives_up_on(guide) {
     guided = Wish<Label> { label: guide }
     if @choose_onward(guided, edit rng) is some(position) { return position }
     if @choose_anywhere(guided, edit rng) is some(after_break) {
@@ -589,6 +589,31 @@ fn Improviser.choose_ordinary(self, guide: Label?, edit rng: random.Rng) -> Size
   }
 
   @choose_onward(anything, edit rng) else @choose_anywhere(anything, edit rng)
+}
+
+// Says whether to leave a rut as if there were no guide, since staying would never play its label.
+fn Improviser.gives_up_on(self, guide: Label?) -> Bool {
+  require guide is not none
+  claim result
+    == (@is_futile(guide)
+      and any position in 0..@items.size { @may_play(position) and @leaves_rut(position) })
+
+  if @preferences.guidance != :prefer or @ruts.closed_loop.is_empty() { return false }
+  if not @ruts.is_in_rut(@preferences.patience) { return false }
+
+  guided = Wish<Label> { label: guide }
+  for position in 0..@items.size {
+    invariant every other in 0..position {
+      if @meets(other, guided) {
+        @ruts.closed_loop.is_led_into_by(other) and not @is_seamless(other)
+      }
+    }
+
+    if not @can_play(position, guided) { continue }
+    if not @ruts.closed_loop.is_lead_in(position) or @move_to(position) != :break { return false }
+  }
+
+  @can_play_any(Wish { label: none, must_be_fresh: true })
 }
 
 // Chooses a break out of a trap, if the walk has been in one for long enough.
@@ -871,13 +896,16 @@ pub spec fn Improviser.is_worth_a_break(self, position: Size, guide: Label?) -> 
   }
 }
 
-// The label is only passed over if it's just preferred, and then only to avoid a break.
+// The label is only passed over if it's just preferred, and then only to avoid a break, or to leave
+// a rut where it's futile.
 pub spec fn Improviser.heeds_guide(self, position: Size, guide: Label?) -> Bool {
-  @has_label(position, guide) or every other in 0..@items.size {
-    if @may_play(other) and @has_label(other, guide) {
-      @preferences.guidance == :prefer and @is_seamless(position) and not @is_seamless(other)
+  @has_label(position, guide)
+    or (@is_futile(guide) and @leaves_rut(position))
+    or every other in 0..@items.size {
+      if @may_play(other) and @has_label(other, guide) {
+        @preferences.guidance == :prefer and @is_seamless(position) and not @is_seamless(other)
+      }
     }
-  }
 }
 
 // The label is just preferred, and is only on items that lead into the closed loop, which no copy
@@ -896,20 +924,21 @@ pub spec fn Improviser.is_futile(self, guide: Label?) -> Bool {
 pub spec fn Improviser.heeds_patience(self, position: Size, guide: Label?) -> Bool {
   @leaves_rut(position) or every way_out in 0..@items.size {
     if @may_play(way_out) and @leaves_rut(way_out) {
-      not @is_futile(guide) and if @has_label(way_out, guide) {
-        // It would be a break for a preferred label, since there's a seamless way out without it.
-        @preferences.guidance == :prefer
-          and @has_label(position, guide)
-          and not @is_seamless(way_out)
-          and any other in 0..@items.size {
-            @may_play(other) and @leaves_rut(other) and @is_seamless(other)
-          }
-      } else if @is_seamless(way_out) {
-        @has_label(position, guide)
-      } else {
-        // A break has to land on the label if it can.
-        any other in 0..@items.size { @may_play(other) and @has_label(other, guide) }
-      }
+      not @is_futile(guide)
+        and if @has_label(way_out, guide) {
+          // It would be a break for a preferred label, since there's a seamless way out without it.
+          @preferences.guidance == :prefer
+            and @has_label(position, guide)
+            and not @is_seamless(way_out)
+            and any other in 0..@items.size {
+              @may_play(other) and @leaves_rut(other) and @is_seamless(other)
+            }
+        } else if @is_seamless(way_out) {
+          @has_label(position, guide)
+        } else {
+          // A break has to land on the label if it can.
+          any other in 0..@items.size { @may_play(other) and @has_label(other, guide) }
+        }
     }
   }
 }

@@ -97,7 +97,14 @@ pub fn Loop.has(self, position: Size) -> Bool {
   next < @positions.size and @positions[next] - position <= @lead_in
 }
 
-pub spec fn Loop.is_empty(self) -> Bool { @positions.is_empty() }
+pub fn Loop.is_lead_in(self, position: Size) -> Bool {
+  claim result == @is_led_into_by(position)
+
+  next = @positions.partition_point(other => other < position)
+  next < @positions.size and 0 < @positions[next] - position <= @lead_in
+}
+
+pub fn Loop.is_empty(self) -> Bool { @positions.is_empty() }
 
 // Says that from `start`, no copy or ordinary jump ever leaves the loop or has a choice of key.
 pub spec fn Loop.is_closed<K: Exact + Equal>(

@@ -162,6 +162,18 @@ test "a preferred label that only leads into a held note doesn't hold the walk t
   expect longest_stay(positions, 202) <= 64 and positions.any(position => position < 200)
 }
 
+test "the walk then leaves just as it would with no guide" (number: u64) {
+  var player = player_of(200, [])
+  for at in 0..8 {
+    player.learn(0, 0, if at == 0 { "onset" } else { none })
+  }
+
+  for _ in 0..64 { _ = player.quote(205, 206) }
+  var unguided = copy player
+  step = player.next(number, "onset")
+  expect step == unguided.next(number) and step is some(exit) and exit.position < 200
+}
+
 test "a label does hold it if it's insisted on, or is on the whole note" {
   expect play_to_label(:insist, 1).all(step => step.position == 200)
   expect play_to_label(:prefer, 8).all(step => step.move != :break)

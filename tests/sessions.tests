@@ -172,7 +172,23 @@ fn Judge.record(edit self, step: Step<Text, Int>, choices: [Int], preferences: P
   }
 }
 
-fn Judge.hear(edit self, played: Step<Text, Int>?, guide: Int?, preferences: Preferences) {
+// In a rut that can be left, a preferred label counts for nothing if it's only on the way into the
+// closed loop, where only a break would reach it.
+fn Judge.is_dropped(self, guide: Int?, preferences: Preferences) -> Bool {
+  if preferences.guidance != :prefer or not @is_in_rut(preferences.patience) { return false }
+  allowed = @allowed(preferences)
+  if @heard_lately(preferences).has_all(Set.of(allowed)) { return false }
+  keys = @source.map(entry => entry.key)
+  seamless = @seamless(preferences)
+  allowed.filter(at => guide is not none and @source[at].label == guide).all(at => {
+    @closed_loop.has(at)
+      and not @loop_passages.any(passage => keys[..at + 1].last_items(passage.size) == passage)
+      and not seamless.has(at)
+  })
+}
+
+fn Judge.hear(edit self, played: Step<Text, Int>?, asked: Int?, preferences: Preferences) {
+  guide = if @is_dropped(asked, preferences) { none } else { asked }
   allowed = @allowed(preferences)
   expect (played is none) == allowed.is_empty()
   step = played else return
