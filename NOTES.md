@@ -1,7 +1,7 @@
 # Notes
 
 ## Open questions
-- **May a quote play a banned item, or run past `max_run`?** The ticket only gives none for a passage that isn't all learned, but it doesn't lift rules 3 and 4. I kept them, so such a quote gives none too, and changes nothing. That means that a theme of over 16 items is refused until `max_run` is raised from its default. The other reading would let a quote outrank both, and make those rules about single and planned steps alone.
+- **Should a plan's other guides also free it from a closed loop that isn't a trap?** The ticket only names traps, so a first guide can still hold plan after plan in a held note that has no more than `patience` items outside it. A closed loop that is a trap is left by the trap's bound, and not within twice the patience.
 
 ## Rules that must always hold
 1. An ordinary jump is seamless: the keys before the place that it leaves and before the place where it lands are the same, for the length that I asked for.
@@ -10,7 +10,7 @@
 4. Nothing in a range that I banned is played.
 5. Each item is the one that I fed in at the position that comes with it.
 6. It keeps playing for as long as there's anything that these rules allow.
-7. With patience, a closed loop is left within twice the patience, and a trap within 3 × (its size + `patience`) steps, even amid learning, bans and unbans, while the preferences stay the same. Only a guide, a plan that's under way or a quote may overstay that.
+7. With patience, a closed loop is left within twice the patience, and a trap within 3 × (its size + `patience`) steps, even amid learning, bans and unbans, while the preferences stay the same. Only a guide, a plan that's under way or a quote may overstay that. A trap that grows counts at its new size.
 8. A plan is a best route: none that counts does better, and I only get none when there's no route at all.
 9. Rules 1 to 5 hold for planned and quoted steps as for single ones, even across plans, quotes and single steps.
 10. A quote plays exactly the passage that I asked for, in order, or else plays nothing and changes nothing.
@@ -33,7 +33,7 @@
 - A repeat is judged by the `patience` in force when it's played, so a step with none starts the count again. A restart doesn't.
 - The walk looks for a closed loop after every `patience` steps. What it finds counts as repeats until the next look, whatever is learned or unbanned meanwhile, and so does any more of the loop that's learned or unbanned. The `min_context` items that lead into a loop are repeats too, even where the rest of it is banned. A loop doesn't count if nothing else may be played.
 - A closed loop is judged by its keys, so it's left even if its items differ each time round.
-- The break out of a trap comes after its size plus twice the `patience` in steps there, or later if the walk hasn't noticed the trap by then, or something has changed since it did. After a ban, it may come as soon as its size plus the `patience`, less one.
+- The break out of a trap comes after its size plus twice the `patience` in steps there, or later if the walk hasn't noticed the trap by then, or something has changed since it did. After a ban, it may come as soon as its size plus the `patience`.
 - A trap that changes is still the same trap if it keeps any of its positions. Its bound goes by the largest size that it has had during the stay, and a ban doesn't take back steps that were played in it.
 - A ban or an unban that changes nothing has no effect on the steps.
 - The steps in a trap are counted by the positions that were played, even before those became a trap. A restart, or a break that lands inside, doesn't start the count again.
@@ -48,4 +48,8 @@
 - A plan needn't leave a trap that the walk isn't tired of yet, even if a single step would, for a label that's insisted on or by the jump after a restart. Nor need it leave one where its first guide holds the walk, unless it's under `:prefer` and another guide's label is on something unbanned outside the trap, and on nothing inside.
 - A plan's first step out of a rut or a trap may lead straight back in, if that's the best route.
 - A plan's ending outranks its guides and patience, and is worth any break that it takes.
+- A quote never plays a banned item or runs past `max_run`. It gives none, with no reason.
+- A short half-life, or a continuity of 0, may keep the walk in a part that has a way out.
+- To save breaks, plans that are much longer than `max_run` may keep to a small part of the piece.
+- A trap that isn't a closed loop may hold the walk for as long as it's learned as fast as it's played.
 - A quote that starts with the item after the last one played carries on that run, even after a restart. So the same passage may be refused at one moment and played at another.

@@ -2,7 +2,7 @@
 
 A Stet package that continues any sequence in its own style, for a musical accompanist, an idle animation or an ambient soundtrack. You feed it items, each with a key that says which count as alike. It copies from them for a while, and then jumps to another place where the same keys have just gone by. It can go on learning while it plays.
 
-Add it with `stet add DIR local/improvise`, where DIR is this folder.
+Add it with `stet add DIR local/improvise`, where DIR is this folder, and ship your program with `stet release` as usual.
 
 ```stet
 import random
@@ -112,6 +112,12 @@ A repeat is a step that replays a position heard within the last `patience` step
 
 A *trap* is a part of the source that copies and jumps lead all round and never out of, such as a last chorus in a new key, while more than `patience` unbanned items lie outside it. It can be of any length, and a ban can close one too. The walk enjoys a trap for at least as many steps as it has positions, unless something else takes it out, and then leaves by a break. Once it has played 3 × (size + `patience`) steps in a row there, the next single step or plan leaves, unless a guide holds it. Learning, bans and unbans don't extend that, though a trap that grows counts at its new size. A change of `min_context` or `patience` may start the count again.
 
+## Limits
+
+- A short `recency_half_life`, or a `continuity` of 0, may keep the walk in a part that has a way out. That's no trap, so patience doesn't end it.
+- To save breaks, plans that are much longer than `max_run` may keep to a small part of the piece. Shorter plans or a higher limit help.
+- A trap that isn't a closed loop may hold the walk for as long as it's learned as fast as it's played.
+
 ## How it works, and how fast
 
 The index is a factor oracle, built one item at a time in linear space. It keeps a few more transitions than the textbook's, which overlooks some repeats.
@@ -160,7 +166,8 @@ The claims are in improvise.stet, plans.stet, quotes.stet, routes.stet, sliding_
 
 ### Where the proofs stop
 
-- They don't say that you'll hear the whole piece. Leaving a rut or a trap takes just one step, which may lead straight back in. And a part with any way out is no trap, even if recency or continuity keeps the walk from ever taking it. REVIEWS.md has examples.
+- They don't say that you'll hear the whole piece. Leaving a rut or a trap takes just one step, which may lead straight back in. See also the [limits](#limits).
+- They're checked here, by `stet prove`. Your own release only proves the few that its code needs, so it lists guards in the package that are proved here never to fail.
 - The package is generic, and the proofs are checked for the types that the demo, the benchmark and proved.stet use. That's Int keys for every call, and Text keys for all but `plan` and `quote`. Other types are only tested.
 - They're about calls that return, and take the claims of Stet's own libraries as given.
 - They say which steps are allowed, and nothing about the odds among those, or about time and memory.
@@ -174,6 +181,7 @@ The claims are in improvise.stet, plans.stet, quotes.stet, routes.stet, sliding_
 - Whether a plan has to leave a trap, if it has any other first guide, follows a restart, or comes after a change that the walk hasn't looked into yet.
 - How a plan chooses among its best routes.
 - That planned and quoted steps count toward ruts, and toward noticing loops and traps. So after a plan or a quote, the proved rules on ruts rest on a count of repeats that's only tested.
+- That a program which uses the package can be released. test/release.sh tries the examples above, and one that makes every call.
 - That the oracle takes linear space, on sources of up to 50,000 items.
 
 tests/sessions.tests also judges every step of random sessions by brute force, ruts, traps, plans and quotes included, and the scripts in test/ play, plan and quote from a million items. One holds a plan of 96 steps from 10,000 items to a quarter of a second, another holds 20,000 short quotes from a million to 2 s, and a third holds 1.2 million steps amid changes to a large trap to 30 s. The other times above are only measured.

@@ -1,5 +1,7 @@
 # Reviews
 
+These describe the package as it was. Their bugs have since been mended, and what they left to the owner is settled in NOTES.md.
+
 ## 2027-01-08, at 1ea820d
 
 One bug was found. It was all tried from a separate project that adds the package, with the default preferences and no guide unless it says otherwise.
