@@ -74,9 +74,9 @@ test "nor does it while more of it is learned, banned and unbanned" (seed: u64) 
       player.next(rng.next())
     }
 
+    // With one round left, the run limit forces breaks, and one that lands on the lead-in is out.
     expect step is not none
-    if step?.item == "loop" { steps_in_loop += 1 }
-    if step?.item == "tune" { steps_in_loop = 0 }
+    steps_in_loop = if step?.item == "loop" { steps_in_loop + 1 } else { 0 }
     expect steps_in_loop <= 2 * session.patience
   }
 }
