@@ -19,8 +19,8 @@ import ./ruts { RutDetector }
 import ./sliding_min { Cost, impossible }
 import ./stays { Stay }
 import ./traps {
-  find_trap, loop_covers_all_it_reaches, paths_in, trap_has_all_matches, leads_into_one_trap,
-  trap_can_be_entered, trap_is_closed, traps_lead_on,
+  find_trap, leads_into_one_trap, loop_covers_all_it_reaches, paths_in, trap_can_be_entered,
+  trap_has_all_matches, trap_is_closed, traps_lead_on,
 }
 
 pub type Positive = Int where it >= 1

@@ -48,13 +48,15 @@ pub fn find_loop<K: Key + Copy + Owned>(
     // The way from `start` leads into a loop, but doesn't come back.
     if not tried.add(first) { break }
 
-    prove every position in matches {
-      if keys[position] == keys[first] {
-        position == first or have_same_context(keys, position + 1, first + 1, min_context)
-      }
+    alike = matches.filter(position => oracle.keys[position] == oracle.keys[first])
+    prove every position in alike {
+      position == first or have_same_context(keys, position + 1, first + 1, min_context)
     }
 
-    positions.extend(matches.filter(position => oracle.keys[position] == oracle.keys[first]))
+    spec earlier = positions
+    positions.extend(alike)
+    prove leads_into(keys, bans, min_context, place, positions)
+    prove every position in earlier { leads_into(keys, bans, min_context, position + 1, positions) }
     place = first + 1
     if oracle.contexts_match(start, place, min_context) {
       // The walk is back where it began, so even the last choices lead into the loop.
