@@ -138,7 +138,6 @@ proof fn tired_trap_is_heard_out<Item: Copy + Owned, K: Key + Copy + Owned, Labe
     }
   }
 
-  trap_can_be_played(looked)
   there_is_one_trap(looked)
   prove every trap: List<Size> {
     if start.is_time_to_leave(trap) { looked.is_trap(trap) and looked.has_stayed_in(trap, 1) }
@@ -171,8 +170,6 @@ proof fn cheapest_exit_starts_best<Item: Copy + Owned, K: Key + Copy + Owned, La
   }
 
   claim start.starts_best(chart, first, exit)
-
-  prove every position: Size { start.rank(position, exit) == looked.rank(position, exit) }
 }
 
 // Routes, a step at a time.

@@ -333,9 +333,7 @@ pub proof fn trap_has_one_size<K: Exact + Equal>(
 
 pub proof fn trap_can_be_entered<K: Exact + Equal>(paths: Paths<K>, patience: Int, trap: [Size]) {
   require paths.is_trap(trap, patience), patience >= 0
-  claim every position in trap { position < paths.keys.size and not paths.bans.has(position) } by {
-    trap_is_closed(paths, patience, trap, position)
-  }
+  claim every position in trap { position < paths.keys.size and not paths.bans.has(position) }
 
   claim any outside in 0..paths.keys.size {
     paths.bans.allows(outside) and not trap.any(position => position == outside)
@@ -399,8 +397,6 @@ pub proof fn leads_into_one_trap<K: Exact + Equal>(
       }
     } by {
       trap_has_all_matches(paths, patience, trap, inside)
-      prove trap.has(to)
-      trap_is_closed(paths, patience, trap, to)
       trap_has_one_size(paths, patience, to, trap)
     }
   }
