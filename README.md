@@ -153,7 +153,7 @@ For a plan:
 
 - It plays a route of the length and ending that you asked for. It returns none only if there's no route at all. Then, or with an empty list, nothing changes.
 - No other route does better, unless patience rules that route out by its first step. Patience can only do that when a single step would have to leave a rut, or when the walk has just spent a trap's size plus twice the patience in that trap, with the same exception for bans.
-- If a single step would have to leave a rut, the plan starts by leaving it, if any route does. The same goes for a trap that an unguided single step would break out of, if the plan has no first guide, or prefers a label that's only outside the trap. The rut comes first, though.
+- If a single step would have to leave a rut, the plan starts by leaving it, if any route does. The same goes for a trap that only a break leaves, once the walk has noticed it and just spent its size plus twice the patience there, if the plan has no first guide, or prefers a label that's only outside the trap. The rut comes first, though.
 
 For a quote:
 
@@ -167,7 +167,7 @@ The claims are in improvise.stet, plans.stet, quotes.stet, routes.stet, sliding_
 ### Where the proofs stop
 
 - They don't say that you'll hear the whole piece. Leaving a rut or a trap takes just one step, which may lead straight back in. See also the [limits](#limits).
-- They're checked here, by `stet prove`. Your own release only proves the few that its code needs, so it lists guards in the package that are proved here never to fail.
+- They're checked here, by `stet prove`. Your own release only proves the few that its code needs, so `stet add` counts guards in the package, such as its indexes, that are proved here never to fail.
 - The package is generic, and the proofs are checked for the types that the demo, the benchmark and proved.stet use. That's Int keys for every call, and Text keys for all but `plan` and `quote`. Other types are only tested.
 - They're about calls that return, and take the claims of Stet's own libraries as given.
 - They say which steps are allowed, and nothing about the odds among those, or about time and memory.
@@ -178,7 +178,7 @@ The claims are in improvise.stet, plans.stet, quotes.stet, routes.stet, sliding_
 - That closed loops are found, and so left in time, even amid learning, bans and unbans.
 - That a trap is left within its bound amid learning, bans and unbans, and that the walk has then played its size in steps there.
 - Which guiding labels hold the walk in a trap, and that the others let it out.
-- Whether a plan has to leave a trap, if it has any other first guide, follows a restart, or comes after a change that the walk hasn't looked into yet.
+- Whether a plan has to leave a trap, in any other case, such as with a first guide, after a restart, or after learning or a ban.
 - How a plan chooses among its best routes.
 - That planned and quoted steps count toward ruts, and toward noticing loops and traps. So after a plan or a quote, the proved rules on ruts rest on a count of repeats that's only tested.
 - That a program which uses the package can be released. test/release.sh tries the examples above, and one that makes every call.
