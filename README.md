@@ -117,6 +117,7 @@ A *trap* is a part of the source that copies and jumps lead all round and never 
 - A short `recency_half_life`, or a `continuity` of 0, may keep the walk in a part that has a way out. That's no trap, so patience doesn't end it.
 - To save breaks, plans that are much longer than `max_run` may keep to a small part of the piece. Shorter plans or a higher limit help.
 - A trap that isn't a closed loop may hold the walk for as long as it's learned as fast as it's played.
+- A plan's first guide can hold plan after plan in a closed loop that isn't a trap, whatever its other guides ask for.
 
 ## How it works, and how fast
 
