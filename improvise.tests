@@ -3,12 +3,12 @@ import random
 // Its items are letters, which are alike whatever their case.
 type Player = Improviser<u8, u8>
 
-fn Improviser.positions(edit self, count: Size) -> List<Size> {
-  @play(count).map(step => step.position)
+fn Improviser.positions(edit self, count: Size, seed: u64 = 1) -> List<Size> {
+  @play(count, seed).map(step => step.position)
 }
 
-fn Improviser.play(edit self, count: Size) -> List<Step<Item, Label>> {
-  var rng = random.new(1)
+fn Improviser.play(edit self, count: Size, seed: u64 = 1) -> List<Step<Item, Label>> {
+  var rng = random.new(seed)
   List.filled_by(count, _ => @next(rng.next()) else panic("the player fell silent"))
 }
 
@@ -236,6 +236,36 @@ test "it breaks out of a loop when its patience runs out" {
   expect player.positions(6) == [6, 7, 6, 7, 6, 7]
   step = player.play(1)[0]
   expect step.move == :break and step.position < 6
+}
+
+test "a restart doesn't start the count of repeats again" (seed: u64) {
+  var player = player_of("abcdxyxy", Preferences { continuity: 1.0, patience: 4 })
+  expect player.positions(5, seed) == [6, 7, 6, 7, 6]
+  player.restart()
+  steps = player.play(2, seed)
+  expect steps[0].position == 6 and steps[1].move == :break and steps[1].position < 4
+}
+
+test "a step with no limit to its patience starts the count of repeats again" (seed: u64) {
+  var player = player_of("abcdxyxy", Preferences { continuity: 1.0, patience: 4 })
+  expect player.positions(5, seed) == [6, 7, 6, 7, 6]
+  player.preferences.patience = none
+  expect player.positions(1, seed) == [7]
+  player.preferences.patience = 4
+  expect player.positions(4, seed) == [6, 7, 6, 7]
+  expect player.next(seed) is some(step) and step.move == :break and step.position < 4
+}
+
+test "a note that's held for no longer than the context can only go on by a break" (number: u64) {
+  var player = player_of("aa")
+  expect player.next(number)?.move == :break
+}
+
+test "a note that's held once more than the context repeats until patience runs out" (seed: u64) {
+  var player = player_of("aaa")
+  steps = player.play(34, seed)
+  expect steps[..33].all(step => step.move == :jump and step.position == 2)
+  expect steps[33].move == :break and steps[33].position < 2
 }
 
 test "it breaks out of a loop that the source goes round many times" {

@@ -178,3 +178,14 @@ test "a label does hold it if it's insisted on, or is on the whole note" {
   expect play_to_label(:insist, 1).all(step => step.position == 200)
   expect play_to_label(:prefer, 8).all(step => step.move != :break)
 }
+
+test "a plan's other guides don't free it from a closed loop that isn't a trap" (seed: u64) {
+  var player = Player.new(), rng = random.new(seed)
+  for key in 1..=8 { player.learn(key, key, "verse") }
+  for _ in 0..8 { player.learn(0, 0, "chorus") }
+  guides = [some(Text("chorus"))] + List<Text?>.filled(15, "verse")
+  for _ in 0..100 {
+    steps = player.plan(rng.next(), guides) else panic("there was no route")
+    expect steps.size == 16 and steps.all(step => step.position >= 10 and step.move != :break)
+  }
+}

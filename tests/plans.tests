@@ -79,6 +79,14 @@ test "a plan reaches its ending, and puts off the break that it takes" (number: 
   expect plan(edit player, number, [none, none, none], 'c').1 == [:jump, :copy, :break]
 }
 
+test "a plan's ending outranks a label that's insisted on, and is worth a break" (number: u64) {
+  var player = tune()
+  player.preferences.guidance = :insist
+  var other = copy player
+  expect plan(edit player, number, [:f], 'b') == ([1], [:jump])
+  expect plan(edit other, number, [:f], 'c') == ([2], [:break])
+}
+
 test "a plan with no route, or with no steps, changes nothing" (number: u64) {
   var player = tune()
   ending: u8 = each('z', 'c')

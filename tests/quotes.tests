@@ -115,6 +115,15 @@ test "a quote may reach right up to a ban on either side" {
   expect quote(edit player, 1, 4) == ([1, 2, 3], :jump, 7)
 }
 
+test "a quote fits just what an unban has freed from two bans that overlap" {
+  var player = tune()
+  player.ban(0, 5)
+  player.ban(2, 7)
+  player.unban(3, 5)
+  expect player.quote(2, 5) is none and player.quote(3, 6) is none
+  expect quote(edit player, 3, 5) == ([3, 4], :break, 7)
+}
+
 test "a passage that's longer than the run limit changes nothing" {
   var player = tune()
   player.preferences.max_run = 3

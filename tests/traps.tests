@@ -163,6 +163,13 @@ test "a way out that's learned or unbanned is no reason for a break either" {
   expect has_no_break(play(edit player, 2000, 2))
 }
 
+test "a restart doesn't start the count of steps in a trap again" (seed: u32) {
+  var player = song(chorus()), steps = play(edit player, 100, seed)
+  player.restart()
+  steps += play(edit player, 83, seed)
+  expect has_no_break(steps[..182]) and breaks_to_below(steps[182..], 202)
+}
+
 test "a restart that leads out of a trap by a jump needs no break" {
   var player = song(chorus())
   player.ban(320, 1 << 56)
