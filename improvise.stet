@@ -7,7 +7,7 @@
 
 pub module
 
-part plans, quotes, proofs/plans, proofs/stays
+part choices, plans, quotes, rules, proofs/plans, proofs/stays
 
 import random
 import ./bans { Bans }
@@ -72,13 +72,6 @@ data Trap<Label: Copy + Owned> {
   patience: Positive,
   // The guides that were found to belong to this trap, so that each costs only one pass.
   own_labels: List<Label> = [],
-}
-
-// What a search asks of a position, besides that it may be played. If `label` is none, any will do.
-data Wish<Label: Copy + Owned> {
-  label: Label?,
-  must_be_fresh: Bool = false,
-  must_leave_trap: Bool = false,
 }
 
 pub type Improviser<Item: Copy + Owned, K: Key + Copy + Owned, Label: Equal + Copy + Owned = Text> {
@@ -544,408 +537,4 @@ fn Trap.owns<Label: Equal + Copy + Owned>(
   }
 
   is_inside
-}
-
-// Takes the best kind of step that's possible.
-fn Improviser.choose(self, guide: Label?, is_held: Bool, edit rng: random.Rng) -> Size? {
-  claim if result is some(position) { @may_play(position) }
-  claim if result is none {
-    every position in 0..@items.size { not @may_play(position) }
-  }
-
-  claim if not is_held and guide is none and @can_break_out_of_trap() {
-    result is some(position) and not @is_in_trap(position)
-  }
-
-  claim if result is some(position) {
-    @is_seamless(position)
-      or @is_worth_a_break(position, guide)
-      or (@can_break_out_of_trap() and not @is_in_trap(position))
-  }
-
-  claim if result is some(position) { @heeds_guide(position, guide) }
-  claim if result is some(position) { @heeds_patience(position, guide) }
-
-  if not is_held and @choose_trap_exit(guide, edit rng) is some(position) { return position }
-  @choose_ordinary(guide, edit rng)
-}
-
-// Chooses as if there were no trap.
-fn Improviser.choose_ordinary(self, guide: Label?, edit rng: random.Rng) -> Size? {
-  claim if result is some(position) { @could_choose(position, guide) }
-  claim if result is none {
-    every position in 0..@items.size { not @may_play(position) }
-  }
-
-  anything = Wish<Label> { label: none }
-  if guide is not none and not @gives_up_on(guide) {
-    guided = Wish<Label> { label: guide }
-    if @choose_onward(guided, edit rng) is some(position) { return position }
-    if @choose_anywhere(guided, edit rng) is some(after_break) {
-      if @preferences.guidance == :insist { return after_break }
-      if @choose_exit(anything, edit rng) is some(position) { return position }
-      return @choose_seamless(anything, edit rng) else after_break
-    }
-  }
-
-  @choose_onward(anything, edit rng) else @choose_anywhere(anything, edit rng)
-}
-
-// Says whether to leave a rut as if there were no guide, since staying would never play its label.
-fn Improviser.gives_up_on(self, guide: Label?) -> Bool {
-  require guide is not none
-  claim result
-    == (@is_futile(guide)
-      and any position in 0..@items.size { @may_play(position) and @leaves_rut(position) })
-
-  if @preferences.guidance != :prefer or @ruts.closed_loop.is_empty() { return false }
-  if not @ruts.is_in_rut(@preferences.patience) { return false }
-
-  guided = Wish<Label> { label: guide }
-  for position in 0..@items.size {
-    invariant every other in 0..position {
-      if @meets(other, guided) {
-        @ruts.closed_loop.is_led_into_by(other) and not @is_seamless(other)
-      }
-    }
-
-    if not @can_play(position, guided) { continue }
-    if not @ruts.closed_loop.is_lead_in(position) or @move_to(position) != :break { return false }
-  }
-
-  @can_play_any(Wish { label: none, must_be_fresh: true })
-}
-
-// Chooses a break out of a trap, if the walk has been in one for long enough.
-fn Improviser.choose_trap_exit(self, guide: Label?, edit rng: random.Rng) -> Size? {
-  claim if result is some(position) {
-    @can_break_out_of_trap() and @may_play(position) and not @is_in_trap(position)
-  }
-
-  claim if result is some(position) {
-    @heeds_guide(position, guide) and @heeds_patience(position, guide)
-  }
-
-  claim if result is none and guide is none { not @can_break_out_of_trap() }
-
-  if not @is_tired_of_trap() { return none }
-
-  // After a restart, a jump may lead out.
-  way_out = Wish<Label> { label: none, must_leave_trap: true }
-  if @choose_seamless(way_out, edit rng) is not none { return none }
-
-  // Like any break, it has to land on the label if it can, and to leave a rut.
-  label = if @can_play_any(Wish { label: guide }) { guide } else { none }
-  must_be_fresh = @ruts.is_in_rut(@preferences.patience)
-  @choose_anywhere(Wish { ..way_out, label, must_be_fresh }, edit rng)
-}
-
-// Chooses a seamless step, unless only a break leads out of a rut.
-fn Improviser.choose_onward(self, wish: Wish<Label>, edit rng: random.Rng) -> Size? {
-  if @choose_exit(wish, edit rng) is some(position) { return position }
-  if @choose_break_out(wish, edit rng) is some(position) { return position }
-  @choose_seamless(wish, edit rng)
-}
-
-// Chooses a seamless way out of a rut, if the walk is in one.
-fn Improviser.choose_exit(self, wish: Wish<Label>, edit rng: random.Rng) -> Size? {
-  if not @ruts.is_in_rut(@preferences.patience) { return none }
-  @choose_seamless(Wish { ..wish, must_be_fresh: true }, edit rng)
-}
-
-// Chooses a break out of a rut, for when no seamless way out meets the wish.
-fn Improviser.choose_break_out(self, wish: Wish<Label>, edit rng: random.Rng) -> Size? {
-  if not @ruts.is_in_rut(@preferences.patience) { return none }
-  landing = try @choose_anywhere(Wish { ..wish, must_be_fresh: true }, edit rng)
-
-  // If there's a seamless way out with another label, the break would only be for the label's sake.
-  if wish.label is not none and @preferences.guidance == :prefer {
-    if @choose_exit(Wish<Label> { label: none }, edit rng) is not none { return none }
-  }
-
-  landing
-}
-
-// Chooses between copying and an ordinary jump.
-fn Improviser.choose_seamless(self, wish: Wish<Label>, edit rng: random.Rng) -> Size? {
-  claim if result is some(position) { @meets(position, wish) and @is_seamless(position) }
-  claim if result is none {
-    every position in 0..@items.size { not (@meets(position, wish) and @is_seamless(position)) }
-  }
-
-  from = @place()
-  can_copy = @can_play(from, wish)
-  if can_copy and rng.chance(@preferences.continuity) { return from }
-
-  matches = @oracle.places_like(from, @preferences.min_context)
-  landing = @choose_landing(matches, wish, edit rng)
-  if landing is none and can_copy { from } else { landing }
-}
-
-fn Improviser.choose_anywhere(self, wish: Wish<Label>, edit rng: random.Rng) -> Size? {
-  claim if result is some(position) { @meets(position, wish) }
-  claim if result is none {
-    every position in 0..@items.size { position == @place() or not @meets(position, wish) }
-  }
-
-  @choose_landing(List.filled_by(@items.size, position => Size(position)), wish, edit rng)
-}
-
-fn Improviser.choose_landing(
-  self,
-  places: [Size],
-  wish: Wish<Label>,
-  edit rng: random.Rng,
-) -> Size? {
-  claim if result is some(position) { places.has(position) and @meets(position, wish) }
-  claim if result is none {
-    every position in places { position == @place() or not @meets(position, wish) }
-  }
-
-  from = @place()
-  landings = places.filter(place => place != from and @can_play(place, wish))
-  choose_by_recency(landings, @preferences.recency_half_life, edit rng)
-}
-
-fn Improviser.can_play(self, position: Size, wish: Wish<Label>) -> Bool {
-  claim result == @meets(position, wish)
-
-  position < @items.size
-    and (wish.label is none or @labels[position] == wish.label)
-    and not @is_banned(position)
-    and (position != @run.end or @run.length < @preferences.max_run)
-    and not (wish.must_be_fresh and @ruts.is_repeat(position, @preferences.patience))
-    and not (wish.must_leave_trap and @is_in_trap(position))
-}
-
-fn Improviser.can_play_any(self, wish: Wish<Label>) -> Bool {
-  claim result == any position in 0..@items.size { @meets(position, wish) }
-
-  for position in 0..@items.size {
-    if @can_play(position, wish) { return true }
-  }
-
-  false
-}
-
-fn choose_by_recency(positions: [Size], half_life: Positive?, edit rng: random.Rng) -> Size? {
-  items_per_halving = half_life else return rng.choice(positions)
-
-  // Ages are measured from the newest choice and not from the end of the source, or the weights of
-  // old choices could all round to 0.
-  newest = try positions.max()
-  weights = positions.map(position => (F64(position - newest) / F64(items_per_halving)).exp2())
-  positions[rng.weighted(weights) else panic("the newest choice has a weight of 1")]
-}
-
-// The claims above are written in terms of these definitions.
-
-pub spec fn Improviser.keys(self) -> [K] { @oracle.keys }
-
-pub spec fn Improviser.run_end(self) -> Int { @run.end }
-
-pub spec fn Improviser.run_length(self) -> Int { @run.length }
-
-// How long the run would be if this position were played next.
-pub spec fn Improviser.run_length_with(self, position: Int) -> Int {
-  if position == @run_end() { @run_length() + 1 } else { 1 }
-}
-
-pub spec fn Improviser.may_play(self, position: Size) -> Bool {
-  position < @items.size
-    and not @is_banned(position)
-    and @run_length_with(position) <= @preferences.max_run
-}
-
-// Every position that was played, in order.
-pub spec fn Improviser.heard(self) -> [Size] { @ruts.heard }
-
-pub spec fn Improviser.is_repeat(self, position: Int) -> Bool {
-  @ruts.counts_as_repeat(position, @preferences.patience)
-}
-
-pub spec fn Improviser.repeats_in_a_row(self) -> Int { @ruts.repeats_in_a_row }
-
-// How many repeats in a row there would be if this position were played next.
-pub spec fn Improviser.repeats_with(self, position: Int) -> Int {
-  if @is_repeat(position) { @repeats_in_a_row() + 1 } else { 0 }
-}
-
-// Says whether this position could be reached by a copy or an ordinary jump.
-pub spec fn Improviser.is_seamless(self, position: Int) -> Bool {
-  position == @place() or have_same_context(@keys(), @place(), position, @preferences.min_context)
-}
-
-pub spec fn Improviser.has_label(self, position: Int, guide: Label?) -> Bool {
-  guide is not none and 0 <= position < @labels.size and @labels[position] == guide
-}
-
-// Says whether the walk is in a rut, and playing this position would leave it.
-pub spec fn Improviser.leaves_rut(self, position: Int) -> Bool {
-  @preferences.patience is some(steps) and @repeats_in_a_row() >= steps and not @is_repeat(position)
-}
-
-pub spec fn Improviser.has_just_looked_for_loop(self) -> Bool {
-  found = @ruts.closed_loop
-  found.is_empty()
-    or (found.is_closed(@keys(), @bans, @place(), @preferences.min_context)
-      and found.leaves_something_out(@items.size, @bans))
-}
-
-pub spec fn Improviser.is_trap(self, positions: [Size]) -> Bool {
-  @preferences.patience is some(steps)
-    and paths_in(@keys(), @bans, @preferences.min_context).is_trap(positions, steps)
-}
-
-pub spec fn Improviser.has_stayed_in(self, positions: [Size], steps: Int) -> Bool {
-  steps <= @heard().size
-    and every step in @heard().size - steps..@heard().size { positions.has(@heard()[step]) }
-}
-
-pub spec fn Improviser.has_noticed_trap(self) -> Bool {
-  @trap is some(trap)
-    and trap.min_context == @preferences.min_context
-    and trap.patience == @preferences.patience
-}
-
-// Says whether the next step would know that the walk is in a trap of this size.
-pub spec fn Improviser.notices_trap(self, size: Int) -> Bool {
-  @has_noticed_trap()
-    or (@preferences.patience is some(steps)
-      and lowest_bit(@ruts.step_count) >= max(size, steps + 1))
-}
-
-// The trap is a real one, the walk has enjoyed it for long enough, and only a break leaves it.
-pub spec fn Improviser.is_time_to_leave(self, trap: [Size]) -> Bool {
-  @is_trap(trap)
-    and @preferences.patience is some(steps)
-    and @has_stayed_in(trap, trap.size + 2 * steps)
-    and @notices_trap(trap.size)
-    and @only_a_break_leaves(trap)
-}
-
-pub spec fn Improviser.may_break_out_of(self, trap: [Size]) -> Bool {
-  @has_heard_out(trap) and @only_a_break_leaves(trap)
-}
-
-// The walk is in a real trap, and has played its size and twice the patience there. But a ban since
-// it last played anything else may have taken that out of the trap. Then it's enough that the stay
-// was noticed at least the trap's size in steps ago.
-pub spec fn Improviser.has_heard_out(self, trap: [Size]) -> Bool {
-  @is_trap(trap)
-    and @run.end > 0
-    and paths_in(@keys(), @bans, @preferences.min_context).leads_into(@run.end - 1, trap)
-    and @preferences.patience is some(steps)
-    and (@has_stayed_in(trap, trap.size + 2 * steps)
-      or (@last_ban is some(banned_at)
-        and @has_stayed_in(trap, @heard().size - banned_at)
-        and @stay is some(stay)
-        and stay.noticed_at + trap.size <= @heard().size))
-}
-
-// Any stay is the one that `before` had, or has just been noticed.
-spec fn Improviser.has_no_older_stay_than(self, before: Improviser<Item, K, Label>) -> Bool {
-  if @stay is some(stay) {
-    stay.noticed_at == @heard().size
-      or (before.stay is some(earlier) and earlier.noticed_at == stay.noticed_at)
-  }
-}
-
-// In a rut, the break has to leave that too.
-pub spec fn Improviser.only_a_break_leaves(self, trap: [Size]) -> Bool {
-  (every other in 0..@items.size {
-    if @may_play(other) and @is_seamless(other) { trap.has(other) }
-  })
-    and any other in 0..@items.size {
-      @may_play(other)
-        and not trap.has(other)
-        and not (@ruts.is_in_rut(@preferences.patience) and @is_repeat(other))
-    }
-}
-
-// Only claims call this. It's no spec function, since those can't rely on a call that edits.
-fn Improviser.after_looking(self) -> Improviser<Item, K, Label> {
-  var looked = self
-  looked.look_for_trap()
-  looked.look_again_if_due()
-  looked
-}
-
-spec fn Improviser.can_break_out_of_trap(self) -> Bool {
-  @is_tired_of_trap() and @trap is some(trap) and @only_a_break_leaves(trap.positions.list)
-}
-
-// Says whether a single step may play this position, for any reason but to leave a trap.
-pub spec fn Improviser.could_choose(self, position: Size, guide: Label?) -> Bool {
-  @may_play(position)
-    and (@is_seamless(position) or @is_worth_a_break(position, guide))
-    and @heeds_guide(position, guide)
-    and @heeds_patience(position, guide)
-}
-
-// Unless it's out of a trap, a break has to do what each seamless step wouldn't: leave a rut, or
-// reach a label that's insisted on.
-pub spec fn Improviser.is_worth_a_break(self, position: Size, guide: Label?) -> Bool {
-  every other in 0..@items.size {
-    if @may_play(other) and @is_seamless(other) {
-      (@leaves_rut(position) and not @leaves_rut(other))
-        or (@preferences.guidance == :insist
-          and @has_label(position, guide)
-          and not @has_label(other, guide))
-    }
-  }
-}
-
-// The label is only passed over if it's just preferred, and then only to avoid a break, or to leave
-// a rut where it's futile.
-pub spec fn Improviser.heeds_guide(self, position: Size, guide: Label?) -> Bool {
-  @has_label(position, guide)
-    or (@is_futile(guide) and @leaves_rut(position))
-    or every other in 0..@items.size {
-      if @may_play(other) and @has_label(other, guide) {
-        @preferences.guidance == :prefer and @is_seamless(position) and not @is_seamless(other)
-      }
-    }
-}
-
-// The label is just preferred, and is only on items that lead into the closed loop, which no copy
-// or jump would play. So the walk could stay there for ever, and never have it.
-pub spec fn Improviser.is_futile(self, guide: Label?) -> Bool {
-  @preferences.guidance == :prefer
-    and not @ruts.closed_loop.is_empty()
-    and every position in 0..@items.size {
-      if @may_play(position) and @has_label(position, guide) {
-        @ruts.closed_loop.is_led_into_by(position) and not @is_seamless(position)
-      }
-    }
-}
-
-// A way out of a rut is only passed over because of the guiding label, and never a futile one.
-pub spec fn Improviser.heeds_patience(self, position: Size, guide: Label?) -> Bool {
-  @leaves_rut(position) or every way_out in 0..@items.size {
-    if @may_play(way_out) and @leaves_rut(way_out) {
-      not @is_futile(guide)
-        and if @has_label(way_out, guide) {
-          // It would be a break for a preferred label, since there's a seamless way out without it.
-          @preferences.guidance == :prefer
-            and @has_label(position, guide)
-            and not @is_seamless(way_out)
-            and any other in 0..@items.size {
-              @may_play(other) and @leaves_rut(other) and @is_seamless(other)
-            }
-        } else if @is_seamless(way_out) {
-          @has_label(position, guide)
-        } else {
-          // A break has to land on the label if it can.
-          any other in 0..@items.size { @may_play(other) and @has_label(other, guide) }
-        }
-    }
-  }
-}
-
-spec fn Improviser.meets(self, position: Size, wish: Wish<Label>) -> Bool {
-  @may_play(position)
-    and (wish.label is none or @has_label(position, wish.label))
-    and not (wish.must_be_fresh and @is_repeat(position))
-    and not (wish.must_leave_trap and @is_in_trap(position))
 }
