@@ -9,13 +9,13 @@ data Wish<Label: Copy + Owned> {
 }
 
 // Takes the best kind of step that's possible.
-fn Improviser.choose(self, guide: Label?, is_held: Bool, edit rng: random.Rng) -> Size? {
+fn Improviser.choose(self, guide: Label?, edit rng: random.Rng) -> Size? {
   claim if result is some(position) { @may_play(position) }
   claim if result is none {
     every position in 0..@items.size { not @may_play(position) }
   }
 
-  claim if not is_held and guide is none and @can_break_out_of_trap() {
+  claim if guide is none and @can_break_out_of_trap() {
     result is some(position) and not @is_in_trap(position)
   }
 
@@ -28,7 +28,7 @@ fn Improviser.choose(self, guide: Label?, is_held: Bool, edit rng: random.Rng) -
   claim if result is some(position) { @heeds_guide(position, guide) }
   claim if result is some(position) { @heeds_patience(position, guide) }
 
-  if not is_held and @choose_trap_exit(guide, edit rng) is some(position) { return position }
+  if @choose_trap_exit(guide, edit rng) is some(position) { return position }
   @choose_ordinary(guide, edit rng)
 }
 
@@ -90,7 +90,7 @@ fn Improviser.choose_trap_exit(self, guide: Label?, edit rng: random.Rng) -> Siz
 
   claim if result is none and guide is none { not @can_break_out_of_trap() }
 
-  if not @is_tired_of_trap() { return none }
+  if not @should_leave_trap(guide) { return none }
 
   // After a restart, a jump may lead out.
   way_out = Wish<Label> { label: none, must_leave_trap: true }

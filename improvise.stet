@@ -7,7 +7,7 @@
 
 pub module
 
-part choices, plans, quotes, rules, proofs/plans, proofs/stays
+part choices, plans, quotes, rules, stays, proofs/plans, proofs/stays
 
 import random
 import ./bans { Bans }
@@ -17,7 +17,6 @@ import ./position_set { PositionSet }
 import ./routes { Chart, RouteCosts, Run, best_is_least, best_at_end }
 import ./ruts { RutDetector }
 import ./sliding_min { Cost, impossible }
-import ./stays { Stay }
 import ./traps {
   find_trap, leads_into_one_trap, loop_covers_all_it_reaches, paths_in, trap_can_be_entered,
   trap_has_all_matches, trap_is_closed, traps_lead_on,
@@ -64,16 +63,6 @@ pub data Step<Item: Copy + Owned, Label: Copy + Owned = Text> {
   move: Move,
 }
 
-// A trap that the walk has been in from the step `since`, and the preferences that make it one.
-data Trap<Label: Copy + Owned> {
-  positions: PositionSet,
-  since: Size,
-  min_context: Size,
-  patience: Positive,
-  // The guides that were found to belong to this trap, so that each costs only one pass.
-  own_labels: List<Label> = [],
-}
-
 pub type Improviser<Item: Copy + Owned, K: Key + Copy + Owned, Label: Equal + Copy + Owned = Text> {
   // You can change these between any two steps.
   pub preferences: Preferences,
@@ -82,25 +71,14 @@ pub type Improviser<Item: Copy + Owned, K: Key + Copy + Owned, Label: Equal + Co
   oracle: Oracle<K>,
   bans: Bans,
   ruts: RutDetector,
-  // This is none until a trap is noticed, and again after any change that might have opened it.
-  trap: Trap<Label>?,
-  // This outlasts such a change, until the walk is known to be out of the trap.
-  stay: Stay<Label>?,
-  // How many steps had been played when something was last banned that wasn't already.
-  last_ban: Size?,
+  watch: TrapWatch<Label>,
   run: Run,
   is_new_phrase: Bool,
 }
   claim @labels.size == @items.size and @oracle.keys.size == @items.size
   claim @run.length <= @run.end <= @items.size
   claim @run.end == if @ruts.heard.last() is some(last) { last + 1 } else { 0 }
-  claim if @trap is some(trap) {
-    paths_in(@oracle.keys, @bans, trap.min_context).is_trap(trap.positions.list, trap.patience)
-      and @ruts.is_within_since(trap.positions.list, trap.since)
-      and @run.end > 0
-      and paths_in(@oracle.keys, @bans, trap.min_context)
-        .leads_into(@run.end - 1, trap.positions.list)
-  }
+  claim @watch.is_true_of(@oracle.keys, @bans, @ruts, @run)
 
 pub fn Improviser.new(preferences: Preferences = Preferences {}) -> Improviser<Item, K, Label> {
   claim identical(result.preferences, preferences) and result.is_new_phrase
@@ -116,9 +94,7 @@ pub fn Improviser.new(preferences: Preferences = Preferences {}) -> Improviser<I
     oracle: Oracle.new(),
     bans: Bans.new(),
     ruts: RutDetector.new(),
-    trap: none,
-    stay: none,
-    last_ban: none,
+    watch: TrapWatch {},
     run: Run { end: 0, length: 0 },
     is_new_phrase: true,
   }
@@ -137,13 +113,13 @@ pub fn Improviser.learn(edit self, take item: Item, take key: K, take label: Lab
     labels: @labels,
     oracle: @oracle,
     ruts: @ruts,
-    trap: none,
+    watch: (old @watch).in_doubt(),
   })
 
   claim @heard() == (old self).heard() and @repeats_in_a_row() == (old self).repeats_in_a_row()
   claim @ruts.closed_loop.is_or_extends(old @ruts.closed_loop, @keys())
 
-  @trap = none
+  @watch.note_change()
   @items.push(item)
   @labels.push(label)
   @oracle.push(key)
@@ -157,7 +133,8 @@ pub fn Improviser.ban(edit self, start: Size, end: Size) {
   claim if every position in start..end { (old self).is_banned(position) } {
     identical(self, old self)
   } else {
-    identical(self, Improviser { ..old self, bans: @bans, trap: none, last_ban: @ruts.step_count })
+    identical(self, Improviser { ..old self, bans: @bans, watch: @watch })
+      and identical(@watch, TrapWatch { ..(old @watch).in_doubt(), last_ban: @ruts.step_count })
   }
 
   claim every position: Size {
@@ -165,8 +142,7 @@ pub fn Improviser.ban(edit self, start: Size, end: Size) {
   }
 
   if @bans.is_set(start, end, true) { return }
-  @trap = none
-  @last_ban = @ruts.step_count
+  @watch.note_ban(@ruts.step_count)
   @bans.set(start, end, true)
 }
 
@@ -176,7 +152,7 @@ pub fn Improviser.unban(edit self, start: Size, end: Size) {
   claim if every position in start..end { not (old self).is_banned(position) } {
     identical(self, old self)
   } else {
-    identical(self, Improviser { ..old self, bans: @bans, trap: none })
+    identical(self, Improviser { ..old self, bans: @bans, watch: (old @watch).in_doubt() })
   }
 
   claim every position: Size {
@@ -184,7 +160,7 @@ pub fn Improviser.unban(edit self, start: Size, end: Size) {
   }
 
   if @bans.is_set(start, end, false) { return }
-  @trap = none
+  @watch.note_change()
   @bans.set(start, end, false)
 }
 
@@ -203,15 +179,7 @@ pub fn Improviser.restart(edit self) {
 // nothing that may be played has it, the walk goes on without.
 pub fn Improviser.next(edit self, random_number: u64, guide: Label? = none) -> Step<Item, Label>? {
   claim terminates
-  claim identical(self, Improviser {
-    ..old self,
-    run: @run,
-    is_new_phrase: @is_new_phrase,
-    ruts: @ruts,
-    trap: @trap,
-    stay: @stay,
-  })
-
+  claim (old self).has_same_setup(self)
   claim if result is some(step) { (old self).may_play(step.position) }
   claim if result is none {
     identical(self, old self) and every position in 0..@items.size { not @may_play(position) }
@@ -290,13 +258,11 @@ pub fn Improviser.next(edit self, random_number: u64, guide: Label? = none) -> S
 
   proof trap_can_be_played(self)
   @look_for_trap()
-  if not @was_just_held_by(guide) { @look_again_if_due() }
-  is_held = @is_held_by(guide)
+  if not @watch.trusts_hold_by(guide, @ruts.step_count) { @look_again_at_deadline() }
+  @check_guide(guide)
   proof trap_can_be_played(self)
   proof there_is_one_trap(self)
-  prove if @can_break_out_of_trap() and @trap is some(trap) {
-    (old self).may_break_out_of(trap.positions.list)
-  }
+  prove if @can_break_out_of_trap() { (old self).may_break_out_of(@known_trap()) }
 
   prove every trap: List<Size> {
     if (old self).is_time_to_leave(trap) {
@@ -305,7 +271,7 @@ pub fn Improviser.next(edit self, random_number: u64, guide: Label? = none) -> S
   }
 
   var rng = random.new(random_number)
-  position = try @choose(guide, is_held, edit rng)
+  position = try @choose(guide, edit rng)
   @step_to(position)
 }
 
@@ -315,19 +281,12 @@ fn Improviser.step_to(edit self, position: Size) -> Step<Item, Label> {
   from = @place()
   move = @move_to(position)
 
-  if @trap is some(trap) {
-    proof traps_lead_on(paths_in(@keys(), @bans, trap.min_context), trap.patience, position)
-    if not trap.positions.has(position) {
-      @trap = none
-      @stay = none
-    }
-  }
-
+  proof trap_leads_on(self, position)
   @run = Run { end: position + 1, length: if position == @run.end { @run.length + 1 } else { 1 } }
   @is_new_phrase = false
   @ruts.record(position, @preferences.patience)
+  @watch.follow_stay(position, @ruts.step_count, @oracle, @bans, @preferences)
   @look_for_loop()
-  @follow_stay(position)
   Step { item: @items[position], label: @labels[position], position, from, move }
 }
 
@@ -350,191 +309,4 @@ fn Improviser.look_for_loop(edit self) {
   if @preferences.patience is some(steps) and @ruts.step_count % steps == 0 {
     @ruts.closed_loop = find_loop(@oracle, @bans, @place(), @preferences.min_context, steps)
   }
-}
-
-// A step outside the trap as it was last found may have left it, or be in a part that's new.
-fn Improviser.follow_stay(edit self, position: Size) {
-  require position < @items.size
-  claim terminates
-  claim identical(self, Improviser { ..old self, stay: @stay })
-
-  step = @ruts.step_count
-  edit stay = @stay else return
-  if stay.is_for(@preferences.min_context, @preferences.patience) {
-    if not stay.record(position, step) { return }
-    max_size = stay.largest_to_look_for(step)
-    found = find_trap(@oracle, @bans, stay.min_context, stay.patience, position, max_size)
-    if found is some(positions) and stay.go_on_in(positions, step) { return }
-  }
-
-  @stay = none
-}
-
-// A look costs more the larger the trap that it can find. So at every 64th step it's for a trap of
-// up to 64 positions, at every 128th for one of up to 128, and so on for each power of two that's
-// over the patience.
-fn Improviser.look_for_trap(edit self) {
-  claim terminates
-  claim identical(self, Improviser { ..old self, trap: @trap, stay: @stay })
-  claim if @trap is none { identical(@stay, old @stay) } else { @has_noticed_trap() }
-  claim @has_no_older_stay_than(old self)
-  claim if @trap is none {
-    every trap: List<Size> {
-      not (@is_trap(trap) and @has_stayed_in(trap, 1) and (old self).notices_trap(trap.size))
-    }
-  }
-
-  min_context = @preferences.min_context
-  if @trap?.min_context != min_context or @trap?.patience != @preferences.patience { @trap = none }
-  patience = @preferences.patience else return
-  if @trap is not none { return }
-
-  max_size = lowest_bit(@ruts.step_count)
-  if max_size > patience { @search_for_trap(patience, max_size) }
-}
-
-// A trap that's only found at those steps could be forgotten each time, by a change that comes
-// before the walk is free to leave. So once a stay is due to end, the trap is found again at once.
-fn Improviser.look_again_if_due(edit self) {
-  claim terminates
-  claim identical(self, Improviser { ..old self, trap: @trap, stay: @stay })
-  claim if old @trap is not none {
-    identical(self, old self)
-  } else {
-    @trap is none or @has_noticed_trap()
-  }
-
-  claim @has_no_older_stay_than(old self)
-  claim identical(self, old self) or any position in 0..@items.size { @may_play(position) }
-
-  step = @ruts.step_count
-  stay = @stay else return
-  if @trap is not none or not stay.is_due(step) { return }
-  if not stay.is_for(@preferences.min_context, @preferences.patience) { return }
-
-  // A call that plays nothing changes nothing.
-  if not @can_play_any(Wish { label: none }) { return }
-  @search_for_trap(stay.patience, stay.largest_to_look_for(step))
-  if @trap is none { @stay = none }
-}
-
-fn Improviser.search_for_trap(edit self, patience: Positive, max_size: Int) {
-  proved require @trap is none and @preferences.patience == patience
-  claim terminates
-  claim identical(self, Improviser { ..old self, trap: @trap, stay: @stay })
-  claim if @trap is none { identical(@stay, old @stay) } else { @has_noticed_trap() }
-  claim @has_no_older_stay_than(old self)
-  claim if @trap is none {
-    every trap: List<Size> {
-      not (@is_trap(trap) and @has_stayed_in(trap, 1) and trap.size <= max_size)
-    }
-  }
-
-  step = @ruts.step_count
-  min_context = @preferences.min_context
-  spec paths = paths_in(@keys(), @bans, min_context)
-  proof traps_lead_on(paths, patience, max(@run.end - 1, 0))
-  start = @position_to_search_from() else return
-  positions = find_trap(@oracle, @bans, min_context, patience, start, max_size) else return
-  since = @ruts.within_since(positions)
-  goes_on = edit @stay is some(stay)
-    and stay.is_for(min_context, patience)
-    and stay.go_on_in(positions, step)
-  if not goes_on {
-    entry = if @has_banned_since(since) { none } else { some(since) }
-    @stay = Stay.new(positions, min_context, patience, entry, step)
-  }
-
-  @trap = Trap { positions, since, min_context, patience }
-}
-
-// A ban may have taken the last position out of the trap, and left the walk nowhere else to go.
-fn Improviser.position_to_search_from(self) -> Size? {
-  spec paths = paths_in(@keys(), @bans, @preferences.min_context)
-  claim if result is some(start) {
-    start < @items.size
-      and @run.end > 0
-      and (start == @run.end - 1 or paths.is_step(@run.end - 1, start))
-  } else {
-    @run.end == 0 or every next: Size { not paths.is_step(@run.end - 1, next) }
-  }
-
-  if @run.end == 0 { return none }
-  if not @has_banned_since(@ruts.step_count) { return @run.end - 1 }
-  @oracle.places_like(@run.end, @preferences.min_context)
-    .first_where(place => place < @items.size and not @is_banned(place))
-}
-
-fn Improviser.has_banned_since(self, step: Size) -> Bool {
-  @last_ban is some(last) and last >= step
-}
-
-fn lowest_bit(number: Size) -> Int { number & (-number) }
-
-fn Improviser.is_in_trap(self, position: Size) -> Bool {
-  @trap is some(trap) and trap.positions.has(position)
-}
-
-// A closed loop is left within twice the patience, so waiting that long lets its rule go first.
-fn Improviser.is_tired_of_trap(self) -> Bool {
-  trap = @trap else return false
-  step = @ruts.step_count
-  size = trap.positions.list.size
-  if (step - trap.since - size) / 2 >= trap.patience { return true }
-
-  // A ban may have cut that count short, by taking something that was played out of the trap.
-  @has_banned_since(trap.since)
-    and @stay is some(stay)
-    and step - stay.noticed_at >= size
-    and stay.is_due(step)
-}
-
-fn Improviser.was_just_held_by(self, guide: Label?) -> Bool {
-  claim if guide is none { not result }
-
-  @stay is some(stay) and stay.was_just_held_by(guide, @ruts.step_count)
-}
-
-// Says whether the guide keeps the walk in a trap that it's tired of.
-fn Improviser.is_held_by(edit self, guide: Label?) -> Bool {
-  claim terminates
-  claim identical(self, Improviser { ..old self, trap: @trap, stay: @stay })
-  claim if old @trap is some(before) {
-    @trap is some(trap) and identical(trap, Trap { ..before, own_labels: trap.own_labels })
-  } else {
-    @trap is none
-  }
-
-  claim @has_no_older_stay_than(old self)
-  claim if guide is none { not result }
-
-  if not @is_tired_of_trap() { return false }
-  label = guide else return false
-  edit trap = @trap else return false
-  if trap.own_labels.has(label) { return true }
-  if not trap.owns(label, @labels, @bans) { return false }
-  trap.own_labels.push(label)
-  if edit @stay is some(stay) { stay.hold(label, @ruts.step_count, @items.size) }
-  true
-}
-
-// Says whether a label is in the trap, and on nothing else that's unbanned but the `min_context`
-// items that lead into it. As with a closed loop, a break to those would only start it again.
-fn Trap.owns<Label: Equal + Copy + Owned>(
-  self,
-  label: Label,
-  labels: [Label?],
-  bans: Bans,
-) -> Bool {
-  var is_inside = false, lead_in_start = labels.size
-  for position, other in reverse labels {
-    if @positions.has(position) {
-      lead_in_start = position - @min_context
-      if other == label { is_inside = true }
-    } else if other == label and position < lead_in_start and not bans.has(position) {
-      return false
-    }
-  }
-
-  is_inside
 }

@@ -94,7 +94,8 @@ fn Improviser.plan_step(
   @look_for_trap()
   spec var exit = Exit { is_from_rut: false, trap: [] }
   if at == 0 {
-    @look_again_if_due()
+    @look_again_at_deadline()
+    @check_guide(tables.chart.guides[0])
     way_out = @way_out(tables.chart.guides, edit rng)
     spec exit = @exit_for(way_out)
     proof rut_ignores_trap(start, self, tables.chart.guides[0])
@@ -143,12 +144,12 @@ fn Improviser.is_called_out_of_trap(self, guides: [Label?]) -> Bool {
   claim result == @is_called_out(guides)
 
   @preferences.guidance == :prefer
-    and @is_tired_of_trap()
+    and @is_stay_used_up()
     and guides.any(guide => @is_only_outside_trap(guide))
 }
 
 fn Improviser.is_only_outside_trap(self, guide: Label?) -> Bool {
-  claim if @trap is some(trap) { result == @is_only_outside(trap.positions.list, guide) }
+  claim result == @is_only_outside(@known_trap(), guide)
 
   var is_outside = false
   for position, label in @labels {
@@ -166,27 +167,17 @@ fn Improviser.is_only_outside_trap(self, guide: Label?) -> Bool {
 
 // Says whether a plan has to start by leaving a rut, a trap or both. Unless its guides call it out
 // of a trap, that's whatever a single step with the first one would have to leave.
-fn Improviser.way_out(edit self, guides: [Label?], edit rng: random.Rng) -> Wish<Label> {
+fn Improviser.way_out(self, guides: [Label?], edit rng: random.Rng) -> Wish<Label> {
   require not guides.is_empty()
-  proved require @trap is none or @has_noticed_trap()
-  claim identical(self, Improviser { ..old self, trap: @trap, stay: @stay })
-  claim if old @trap is some(before) {
-    @trap is some(trap) and identical(trap, Trap { ..before, own_labels: trap.own_labels })
-  } else {
-    @trap is none
-  }
-
-  claim @has_no_older_stay_than(old self)
   claim if @must_leave_rut(guides[0]) { result.must_be_fresh }
   claim if result.must_be_fresh { @must_leave_rut(guides[0]) or result.must_leave_trap }
-  claim if result.must_leave_trap { @is_tired_of_trap() }
+  claim if result.must_leave_trap { @is_stay_used_up() }
   claim if @is_called_out(guides) { result.must_leave_trap }
   claim if guides[0] is none and @can_break_out_of_trap() { result.must_leave_trap }
 
   guide = guides[0]
-  is_held = @is_held_by(guide)
   is_in_rut = @ruts.is_in_rut(@preferences.patience)
-  single_leaves = not is_held and @choose_trap_exit(guide, edit rng) is not none
+  single_leaves = @choose_trap_exit(guide, edit rng) is not none
   if single_leaves or @is_called_out_of_trap(guides) {
     return Wish { label: none, must_be_fresh: is_in_rut, must_leave_trap: true }
   }
@@ -196,7 +187,7 @@ fn Improviser.way_out(edit self, guides: [Label?], edit rng: random.Rng) -> Wish
   Wish {
     label: none,
     must_be_fresh: is_in_rut and @is_fresh(single),
-    must_leave_trap: not is_held and @is_tired_of_trap() and @always_leaves_trap(single, guide),
+    must_leave_trap: @should_leave_trap(guide) and @always_leaves_trap(single, guide),
   }
 }
 
@@ -215,7 +206,7 @@ fn Improviser.always_leaves_trap(self, single: Size, guide: Label?) -> Bool {
     must_be_fresh: @ruts.is_in_rut(@preferences.patience) and @is_fresh(single),
   }
 
-  @trap is some(trap) and not trap.positions.list.any(position => @can_play(position, wish))
+  @watch.stay is some(stay) and not stay.trap.list.any(position => @can_play(position, wish))
 }
 
 // Keeps the choices that leave what the wish says to, as far as any do.
@@ -298,9 +289,8 @@ pub spec fn Improviser.has_same_setup(self, later: Improviser<Item, K, Label>) -
     run: later.run,
     is_new_phrase: later.is_new_phrase,
     ruts: later.ruts,
-    trap: later.trap,
-    stay: later.stay,
-  })
+    watch: later.watch,
+  }) and later.watch.last_ban == @watch.last_ban
 }
 
 // Playing the route takes the walk to where `later` is.
@@ -401,7 +391,7 @@ pub spec fn Improviser.is_due(self, exit: Exit, guides: [Label?]) -> Bool {
 }
 
 spec fn Improviser.is_called_out(self, guides: [Label?]) -> Bool {
-  @is_tired_of_trap() and @trap is some(trap) and @calls_out_of(trap.positions.list, guides)
+  @is_stay_used_up() and @calls_out_of(@known_trap(), guides)
 }
 
 // One of the guides prefers a label that's on something unbanned, and on nothing in the trap.

@@ -64,9 +64,7 @@ pub spec fn Improviser.has_stayed_in(self, positions: [Size], steps: Int) -> Boo
 }
 
 pub spec fn Improviser.has_noticed_trap(self) -> Bool {
-  @trap is some(trap)
-    and trap.min_context == @preferences.min_context
-    and trap.patience == @preferences.patience
+  @watch.is_sure() and @watch.stay is some(stay) and stay.is_for(@preferences)
 }
 
 // Says whether the next step would know that the walk is in a trap of this size.
@@ -98,18 +96,10 @@ pub spec fn Improviser.has_heard_out(self, trap: [Size]) -> Bool {
     and paths_in(@keys(), @bans, @preferences.min_context).leads_into(@run.end - 1, trap)
     and @preferences.patience is some(steps)
     and (@has_stayed_in(trap, trap.size + 2 * steps)
-      or (@last_ban is some(banned_at)
+      or (@watch.last_ban is some(banned_at)
         and @has_stayed_in(trap, @heard().size - banned_at)
-        and @stay is some(stay)
-        and stay.noticed_at + trap.size <= @heard().size))
-}
-
-// Any stay is the one that `before` had, or has just been noticed.
-spec fn Improviser.has_no_older_stay_than(self, before: Improviser<Item, K, Label>) -> Bool {
-  if @stay is some(stay) {
-    stay.noticed_at == @heard().size
-      or (before.stay is some(earlier) and earlier.noticed_at == stay.noticed_at)
-  }
+        and @watch.stay is some(stay)
+        and stay.first_found_at + trap.size <= @heard().size))
 }
 
 // In a rut, the break has to leave that too.
@@ -128,12 +118,12 @@ pub spec fn Improviser.only_a_break_leaves(self, trap: [Size]) -> Bool {
 fn Improviser.after_looking(self) -> Improviser<Item, K, Label> {
   var looked = self
   looked.look_for_trap()
-  looked.look_again_if_due()
+  looked.look_again_at_deadline()
   looked
 }
 
 spec fn Improviser.can_break_out_of_trap(self) -> Bool {
-  @is_tired_of_trap() and @trap is some(trap) and @only_a_break_leaves(trap.positions.list)
+  @is_stay_used_up() and @only_a_break_leaves(@known_trap())
 }
 
 // Says whether a single step may play this position, for any reason but to leave a trap.

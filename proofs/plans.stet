@@ -28,7 +28,7 @@ spec fn Improviser.has_stepped_to(self, position: Size, later: Improviser<Item, 
 spec fn Improviser.exit_for(self, wish: Wish<Label>) -> Exit {
   Exit {
     is_from_rut: wish.must_be_fresh,
-    trap: if wish.must_leave_trap and @trap is some(trap) { trap.positions.list } else { [] },
+    trap: if wish.must_leave_trap { @known_trap() } else { [] },
   }
 }
 
@@ -83,7 +83,7 @@ proof fn rut_ignores_trap<Item: Copy + Owned, K: Key + Copy + Owned, Label: Equa
   looked: Improviser<Item, K, Label>,
   guide: Label?,
 ) {
-  require identical(looked, Improviser { ..start, trap: looked.trap, stay: looked.stay })
+  require start.differs_only_in_stay(looked)
   claim start.must_leave_rut(guide) == looked.must_leave_rut(guide)
 
   prove every position: Size {
@@ -115,15 +115,13 @@ proof fn tired_trap_is_heard_out<Item: Copy + Owned, K: Key + Copy + Owned, Labe
   looked: Improviser<Item, K, Label>,
   guides: [Label?],
 ) {
-  require identical(looked, Improviser { ..start, trap: looked.trap, stay: looked.stay })
-  require looked.has_no_older_stay_than(start)
-  require looked.has_noticed_trap()
-    or (looked.trap is none and every trap: List<Size> {
-      not (looked.is_trap(trap) and looked.has_stayed_in(trap, 1) and start.notices_trap(trap.size))
-    })
+  require start.looks_and_becomes(looked)
+  require looked.watch.is_sure() or every trap: List<Size> {
+    not (looked.is_trap(trap) and looked.has_stayed_in(trap, 1) and start.notices_trap(trap.size))
+  }
 
-  claim if looked.is_tired_of_trap() and looked.trap is some(trap) {
-    start.has_heard_out(trap.positions.list) and not trap.positions.list.is_empty()
+  claim if looked.is_stay_used_up() {
+    start.has_heard_out(looked.known_trap()) and not looked.known_trap().is_empty()
   }
 
   claim every trap: List<Size> {
@@ -154,7 +152,7 @@ proof fn cheapest_exit_starts_best<Item: Copy + Owned, K: Key + Copy + Owned, La
   kept: [Size],
   first: Size,
 ) {
-  require identical(looked, Improviser { ..start, trap: looked.trap, stay: looked.stay })
+  require start.differs_only_in_stay(looked)
   require costs.size == start.items.size, first < costs.size, costs[first] < impossible
   require every position in 0..costs.size {
     chart.best_via(0, start.spot(), position) == costs[position]

@@ -4,13 +4,26 @@ part of improvise
 proof fn trap_can_be_played<Item: Copy + Owned, K: Key + Copy + Owned, Label: Equal + Copy + Owned>(
   player: Improviser<Item, K, Label>,
 ) {
-  claim if player.trap is not none {
+  claim if player.watch.is_sure() {
     any position in 0..player.items.size { player.may_play(position) }
   }
 
-  if player.trap is some(trap) {
-    spec paths = paths_in(player.keys(), player.bans, trap.min_context)
-    trap_can_be_entered(paths, trap.patience, trap.positions.list)
+  if player.watch.is_sure() and player.watch.stay is some(stay) {
+    spec paths = paths_in(player.keys(), player.bans, stay.min_context)
+    trap_can_be_entered(paths, stay.patience, stay.trap.list)
+  }
+}
+
+proof fn trap_leads_on<Item: Copy + Owned, K: Key + Copy + Owned, Label: Equal + Copy + Owned>(
+  player: Improviser<Item, K, Label>,
+  position: Size,
+) {
+  claim if player.is_in_trap(position) and player.watch.stay is some(stay) {
+    paths_in(player.keys(), player.bans, stay.min_context).leads_into(position, stay.trap.list)
+  }
+
+  if player.watch.stay is some(stay) {
+    traps_lead_on(paths_in(player.keys(), player.bans, stay.min_context), stay.patience, position)
   }
 }
 
@@ -18,19 +31,19 @@ proof fn trap_can_be_played<Item: Copy + Owned, K: Key + Copy + Owned, Label: Eq
 proof fn there_is_one_trap<Item: Copy + Owned, K: Key + Copy + Owned, Label: Equal + Copy + Owned>(
   player: Improviser<Item, K, Label>,
 ) {
-  claim if player.has_noticed_trap() and player.trap is some(noticed) {
+  claim if player.has_noticed_trap() {
     every trap: List<Size> {
       if player.is_trap(trap) and player.has_stayed_in(trap, 1) {
-        trap.size == noticed.positions.list.size
-          and every position: Size { trap.has(position) == noticed.positions.list.has(position) }
+        trap.size == player.known_trap().size
+          and every position: Size { trap.has(position) == player.known_trap().has(position) }
       }
     }
   }
 
-  if player.trap is some(trap) {
-    spec paths = paths_in(player.keys(), player.bans, trap.min_context)
-    traps_lead_on(paths, trap.patience, player.run.end - 1)
-    leads_into_one_trap(paths, trap.patience, player.run.end - 1, trap.positions.list)
+  if player.watch.is_sure() and player.watch.stay is some(stay) {
+    spec paths = paths_in(player.keys(), player.bans, stay.min_context)
+    traps_lead_on(paths, stay.patience, player.run.end - 1)
+    leads_into_one_trap(paths, stay.patience, player.run.end - 1, stay.trap.list)
   }
 }
 
