@@ -1,14 +1,28 @@
-// Chooses the position that a single step plays.
+// Chooses the position that a single step plays. Of those that the bans and the run limit allow, it
+// takes one of the first kind that there is:
+//
+// 1. A break out of a trap, if it's time for one.
+// 2. In a rut, a seamless way out that has the guiding label.
+// 3. In a rut, a break out that has the label. Under `:prefer`, only if no way out is seamless.
+// 4. A seamless step that has the label.
+// 5. Under `:prefer`, a seamless step without it, and in a rut a way out first.
+// 6. A break to the label.
+//
+// With no guide, every position counts as having the label. The same goes if none has it, or the
+// walk gives up on it.
+//
+// A draw that finds something uses up random numbers, even if its position is then passed over. So
+// moving a draw, or replacing one with a plain test, changes the steps that a caller's numbers
+// give.
 part of improvise
 
 // What a search asks of a position, besides that it may be played. If `label` is none, any will do.
 data Wish<Label: Copy + Owned> {
-  label: Label?,
+  label: Label? = none,
   must_be_fresh: Bool = false,
   must_leave_trap: Bool = false,
 }
 
-// Takes the best kind of step that's possible.
 fn Improviser.choose(self, guide: Label?, edit rng: random.Rng) -> Size? {
   claim if result is some(position) { @may_play(position) }
   claim if result is none {
@@ -28,57 +42,10 @@ fn Improviser.choose(self, guide: Label?, edit rng: random.Rng) -> Size? {
   claim if result is some(position) { @heeds_guide(position, guide) }
   claim if result is some(position) { @heeds_patience(position, guide) }
 
-  if @choose_trap_exit(guide, edit rng) is some(position) { return position }
-  @choose_ordinary(guide, edit rng)
+  @choose_trap_exit(guide, edit rng) else @choose_ignoring_trap(guide, edit rng)
 }
 
-// Chooses as if there were no trap.
-fn Improviser.choose_ordinary(self, guide: Label?, edit rng: random.Rng) -> Size? {
-  claim if result is some(position) { @could_choose(position, guide) }
-  claim if result is none {
-    every position in 0..@items.size { not @may_play(position) }
-  }
-
-  anything = Wish<Label> { label: none }
-  if guide is not none and not @gives_up_on(guide) {
-    guided = Wish<Label> { label: guide }
-    if @choose_onward(guided, edit rng) is some(position) { return position }
-    if @choose_anywhere(guided, edit rng) is some(after_break) {
-      if @preferences.guidance == :insist { return after_break }
-      if @choose_exit(anything, edit rng) is some(position) { return position }
-      return @choose_seamless(anything, edit rng) else after_break
-    }
-  }
-
-  @choose_onward(anything, edit rng) else @choose_anywhere(anything, edit rng)
-}
-
-// Says whether to leave a rut as if there were no guide, since staying would never play its label.
-fn Improviser.gives_up_on(self, guide: Label?) -> Bool {
-  require guide is not none
-  claim result
-    == (@is_futile(guide)
-      and any position in 0..@items.size { @may_play(position) and @leaves_rut(position) })
-
-  if @preferences.guidance != :prefer or @ruts.closed_loop.is_empty() { return false }
-  if not @ruts.is_in_rut(@preferences.patience) { return false }
-
-  guided = Wish<Label> { label: guide }
-  for position in 0..@items.size {
-    invariant every other in 0..position {
-      if @meets(other, guided) {
-        @ruts.closed_loop.is_led_into_by(other) and not @is_seamless(other)
-      }
-    }
-
-    if not @can_play(position, guided) { continue }
-    if not @ruts.closed_loop.is_lead_in(position) or @move_to(position) != :break { return false }
-  }
-
-  @can_play_any(Wish { label: none, must_be_fresh: true })
-}
-
-// Chooses a break out of a trap, if the walk has been in one for long enough.
+// Chooses a break out of a trap, if the walk should leave one and no seamless step does.
 fn Improviser.choose_trap_exit(self, guide: Label?, edit rng: random.Rng) -> Size? {
   claim if result is some(position) {
     @can_break_out_of_trap() and @may_play(position) and not @is_in_trap(position)
@@ -93,43 +60,92 @@ fn Improviser.choose_trap_exit(self, guide: Label?, edit rng: random.Rng) -> Siz
   if not @should_leave_trap(guide) { return none }
 
   // After a restart, a jump may lead out.
-  way_out = Wish<Label> { label: none, must_leave_trap: true }
-  if @choose_seamless(way_out, edit rng) is not none { return none }
+  way_out = Wish<Label> { must_leave_trap: true }
+  if @draw_seamless(way_out, edit rng) is not none { return none }
 
   // Like any break, it has to land on the label if it can, and to leave a rut.
   label = if @can_play_any(Wish { label: guide }) { guide } else { none }
-  must_be_fresh = @ruts.is_in_rut(@preferences.patience)
-  @choose_anywhere(Wish { ..way_out, label, must_be_fresh }, edit rng)
+  must_be_fresh = @is_in_rut()
+  @draw_anywhere(Wish { ..way_out, label, must_be_fresh }, edit rng)
 }
 
-// Chooses a seamless step, unless only a break leads out of a rut.
-fn Improviser.choose_onward(self, wish: Wish<Label>, edit rng: random.Rng) -> Size? {
-  if @choose_exit(wish, edit rng) is some(position) { return position }
-  if @choose_break_out(wish, edit rng) is some(position) { return position }
-  @choose_seamless(wish, edit rng)
-}
-
-// Chooses a seamless way out of a rut, if the walk is in one.
-fn Improviser.choose_exit(self, wish: Wish<Label>, edit rng: random.Rng) -> Size? {
-  if not @ruts.is_in_rut(@preferences.patience) { return none }
-  @choose_seamless(Wish { ..wish, must_be_fresh: true }, edit rng)
-}
-
-// Chooses a break out of a rut, for when no seamless way out meets the wish.
-fn Improviser.choose_break_out(self, wish: Wish<Label>, edit rng: random.Rng) -> Size? {
-  if not @ruts.is_in_rut(@preferences.patience) { return none }
-  landing = try @choose_anywhere(Wish { ..wish, must_be_fresh: true }, edit rng)
-
-  // If there's a seamless way out with another label, the break would only be for the label's sake.
-  if wish.label is not none and @preferences.guidance == :prefer {
-    if @choose_exit(Wish<Label> { label: none }, edit rng) is not none { return none }
+fn Improviser.choose_ignoring_trap(self, guide: Label?, edit rng: random.Rng) -> Size? {
+  claim if result is some(position) { @could_choose(position, guide) }
+  claim if result is none {
+    every position in 0..@items.size { not @may_play(position) }
   }
 
-  landing
+  if guide is none or @gives_up_on(guide) { return @choose_requiring(none, edit rng) }
+  guided = match @preferences.guidance {
+    :insist => @choose_requiring(guide, edit rng)
+    :prefer => @choose_preferring(guide, edit rng)
+  }
+
+  guided else @choose_requiring(none, edit rng)
 }
 
-// Chooses between copying and an ordinary jump.
-fn Improviser.choose_seamless(self, wish: Wish<Label>, edit rng: random.Rng) -> Size? {
+// Chooses among the positions that have this label, or among all of them if it's none.
+fn Improviser.choose_requiring(self, label: Label?, edit rng: random.Rng) -> Size? {
+  if @is_in_rut() {
+    fresh = Wish<Label> { label, must_be_fresh: true }
+    if @draw_seamless(fresh, edit rng) is some(position) { return position }
+    if @draw_anywhere(fresh, edit rng) is some(position) { return position }
+  }
+
+  wish = Wish<Label> { label }
+  @draw_seamless(wish, edit rng) else @draw_anywhere(wish, edit rng)
+}
+
+// Follows the same order, but makes no break that would only be for the label's sake. It returns
+// none if nothing that may be played has the label.
+fn Improviser.choose_preferring(self, label: Label?, edit rng: random.Rng) -> Size? {
+  any_fresh = Wish<Label> { must_be_fresh: true }
+  if @is_in_rut() {
+    fresh = Wish<Label> { label, must_be_fresh: true }
+    if @draw_seamless(fresh, edit rng) is some(position) { return position }
+    if @draw_anywhere(fresh, edit rng) is some(position) {
+      if @draw_seamless(any_fresh, edit rng) is none { return position }
+    }
+  }
+
+  wish = Wish<Label> { label }
+  if @draw_seamless(wish, edit rng) is some(position) { return position }
+
+  // Only a break reaches the label, so any seamless step comes first.
+  last_resort = try @draw_anywhere(wish, edit rng)
+  if @is_in_rut() and @draw_seamless(any_fresh, edit rng) is some(position) { return position }
+  @draw_seamless(Wish {}, edit rng) else last_resort
+}
+
+// Says whether to leave a rut as if there were no guide, since staying would never play its label.
+fn Improviser.gives_up_on(self, guide: Label?) -> Bool {
+  require guide is not none
+  claim result
+    == (@is_futile(guide)
+      and any position in 0..@items.size { @may_play(position) and @leaves_rut(position) })
+
+  if @preferences.guidance != :prefer or @ruts.closed_loop.is_empty() { return false }
+  if not @is_in_rut() { return false }
+
+  guided = Wish<Label> { label: guide }
+  for position in 0..@items.size {
+    invariant every other in 0..position {
+      if @meets(other, guided) {
+        @ruts.closed_loop.is_led_into_by(other) and not @is_seamless(other)
+      }
+    }
+
+    if not @can_play(position, guided) { continue }
+    if not @ruts.closed_loop.is_lead_in(position) or @move_to(position) != :break { return false }
+  }
+
+  @can_play_any(Wish { must_be_fresh: true })
+}
+
+// Drawing a position that meets a wish.
+
+// Draws the copy or an ordinary jump.
+fn Improviser.draw_seamless(self, wish: Wish<Label>, edit rng: random.Rng) -> Size? {
   claim if result is some(position) { @meets(position, wish) and @is_seamless(position) }
   claim if result is none {
     every position in 0..@items.size { not (@meets(position, wish) and @is_seamless(position)) }
@@ -140,25 +156,20 @@ fn Improviser.choose_seamless(self, wish: Wish<Label>, edit rng: random.Rng) -> 
   if can_copy and rng.chance(@preferences.continuity) { return from }
 
   matches = @oracle.places_like(from, @preferences.min_context)
-  landing = @choose_landing(matches, wish, edit rng)
+  landing = @draw_landing(matches, wish, edit rng)
   if landing is none and can_copy { from } else { landing }
 }
 
-fn Improviser.choose_anywhere(self, wish: Wish<Label>, edit rng: random.Rng) -> Size? {
+fn Improviser.draw_anywhere(self, wish: Wish<Label>, edit rng: random.Rng) -> Size? {
   claim if result is some(position) { @meets(position, wish) }
   claim if result is none {
     every position in 0..@items.size { position == @place() or not @meets(position, wish) }
   }
 
-  @choose_landing(List.filled_by(@items.size, position => Size(position)), wish, edit rng)
+  @draw_landing(List.filled_by(@items.size, position => Size(position)), wish, edit rng)
 }
 
-fn Improviser.choose_landing(
-  self,
-  places: [Size],
-  wish: Wish<Label>,
-  edit rng: random.Rng,
-) -> Size? {
+fn Improviser.draw_landing(self, places: [Size], wish: Wish<Label>, edit rng: random.Rng) -> Size? {
   claim if result is some(position) { places.has(position) and @meets(position, wish) }
   claim if result is none {
     every position in places { position == @place() or not @meets(position, wish) }
@@ -166,7 +177,17 @@ fn Improviser.choose_landing(
 
   from = @place()
   landings = places.filter(place => place != from and @can_play(place, wish))
-  choose_by_recency(landings, @preferences.recency_half_life, edit rng)
+  draw_by_recency(landings, @preferences.recency_half_life, edit rng)
+}
+
+fn draw_by_recency(positions: [Size], half_life: Positive?, edit rng: random.Rng) -> Size? {
+  items_per_halving = half_life else return rng.choice(positions)
+
+  // Ages are measured from the newest choice and not from the end of the source, or the weights of
+  // old choices could all round to 0.
+  newest = try positions.max()
+  weights = positions.map(position => (F64(position - newest) / F64(items_per_halving)).exp2())
+  positions[rng.weighted(weights) else panic("the newest choice has a weight of 1")]
 }
 
 fn Improviser.can_play(self, position: Size, wish: Wish<Label>) -> Bool {
@@ -190,14 +211,10 @@ fn Improviser.can_play_any(self, wish: Wish<Label>) -> Bool {
   false
 }
 
-fn choose_by_recency(positions: [Size], half_life: Positive?, edit rng: random.Rng) -> Size? {
-  items_per_halving = half_life else return rng.choice(positions)
+fn Improviser.is_in_rut(self) -> Bool { @ruts.is_in_rut(@preferences.patience) }
 
-  // Ages are measured from the newest choice and not from the end of the source, or the weights of
-  // old choices could all round to 0.
-  newest = try positions.max()
-  weights = positions.map(position => (F64(position - newest) / F64(items_per_halving)).exp2())
-  positions[rng.weighted(weights) else panic("the newest choice has a weight of 1")]
+fn Improviser.is_fresh(self, position: Size) -> Bool {
+  not @ruts.is_repeat(position, @preferences.patience)
 }
 
 spec fn Improviser.meets(self, position: Size, wish: Wish<Label>) -> Bool {

@@ -176,14 +176,14 @@ fn Improviser.way_out(self, guides: [Label?], edit rng: random.Rng) -> Wish<Labe
   claim if guides[0] is none and @can_break_out_of_trap() { result.must_leave_trap }
 
   guide = guides[0]
-  is_in_rut = @ruts.is_in_rut(@preferences.patience)
+  is_in_rut = @is_in_rut()
   single_leaves = @choose_trap_exit(guide, edit rng) is not none
   if single_leaves or @is_called_out_of_trap(guides) {
     return Wish { label: none, must_be_fresh: is_in_rut, must_leave_trap: true }
   }
 
   // Whether a single step leaves a rut doesn't depend on chance, so one try settles it.
-  single = @choose_ordinary(guide, edit rng) else panic("a route's first step may be played")
+  single = @choose_ignoring_trap(guide, edit rng) else panic("a route's first step may be played")
   Wish {
     label: none,
     must_be_fresh: is_in_rut and @is_fresh(single),
@@ -203,7 +203,7 @@ fn Improviser.always_leaves_trap(self, single: Size, guide: Label?) -> Bool {
   // This break is for a label or a rut, so it may only have left the trap by chance.
   wish = Wish {
     label: if @labels[single] == guide { guide } else { none },
-    must_be_fresh: @ruts.is_in_rut(@preferences.patience) and @is_fresh(single),
+    must_be_fresh: @is_in_rut() and @is_fresh(single),
   }
 
   @watch.stay is some(stay) and not stay.trap.list.any(position => @can_play(position, wish))
@@ -231,10 +231,6 @@ fn Improviser.keep_ways_out(self, take choices: List<Size>, wish: Wish<Label>) -
   choices
 }
 
-fn Improviser.is_fresh(self, position: Size) -> Bool {
-  not @ruts.is_repeat(position, @preferences.patience)
-}
-
 fn cheapest(choices: [Size], costs: [Cost]) -> List<Size> {
   proved require not choices.is_empty() and choices.all(position => position < costs.size)
   claim not result.is_empty()
@@ -257,15 +253,13 @@ fn Improviser.choose_among(
   proved require not choices.is_empty() and choices.all(position => position < @items.size)
   claim (old choices).has(result)
 
-  if @ruts.is_in_rut(@preferences.patience) {
-    choices = narrow(choices, position => @is_fresh(position))
-  }
+  if @is_in_rut() { choices = narrow(choices, position => @is_fresh(position)) }
 
   from = @place()
   if choices.has(from) and rng.chance(@preferences.continuity) { return from }
   choices = narrow(choices, position => groups[position] == groups[from])
   choices.retain(position => position != from)
-  choose_by_recency(choices, @preferences.recency_half_life, edit rng) else from
+  draw_by_recency(choices, @preferences.recency_half_life, edit rng) else from
 }
 
 // Keeps the choices that are wanted, unless none is.
@@ -372,7 +366,7 @@ pub spec data Exit { is_from_rut: Bool, trap: List<Size> }
 
 // Every step that the claims of `next` allow leaves the rut.
 pub spec fn Improviser.must_leave_rut(self, guide: Label?) -> Bool {
-  @ruts.is_in_rut(@preferences.patience) and every position in 0..@items.size {
+  @is_in_rut() and every position in 0..@items.size {
     if @could_choose(position, guide) { @leaves_rut(position) }
   }
 }

@@ -108,9 +108,7 @@ pub spec fn Improviser.only_a_break_leaves(self, trap: [Size]) -> Bool {
     if @may_play(other) and @is_seamless(other) { trap.has(other) }
   })
     and any other in 0..@items.size {
-      @may_play(other)
-        and not trap.has(other)
-        and not (@ruts.is_in_rut(@preferences.patience) and @is_repeat(other))
+      @may_play(other) and not trap.has(other) and not (@is_in_rut() and @is_repeat(other))
     }
 }
 

@@ -200,7 +200,7 @@ fn Improviser.look_again_at_deadline(edit self) {
   if @watch.is_sure() or not stay.is_at_deadline(now) or not stay.is_for(@preferences) { return }
 
   // A call that plays nothing changes nothing.
-  if not @can_play_any(Wish { label: none }) { return }
+  if not @can_play_any(Wish {}) { return }
   @find_trap_of_up_to(stay.largest_to_look_for(now), stay.patience)
   if not @watch.is_sure() { @watch.stay = none }
 }
