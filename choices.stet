@@ -29,14 +29,14 @@ fn Improviser.choose(self, guide: Label?, edit rng: random.Rng) -> Size? {
     every position in 0..@items.size { not @may_play(position) }
   }
 
-  claim if guide is none and @can_break_out_of_trap() {
+  claim if guide is none and @stay_calls_for_break() {
     result is some(position) and not @is_in_trap(position)
   }
 
   claim if result is some(position) {
     @is_seamless(position)
       or @is_worth_a_break(position, guide)
-      or (@can_break_out_of_trap() and not @is_in_trap(position))
+      or (@stay_calls_for_break() and not @is_in_trap(position))
   }
 
   claim if result is some(position) { @heeds_guide(position, guide) }
@@ -48,14 +48,14 @@ fn Improviser.choose(self, guide: Label?, edit rng: random.Rng) -> Size? {
 // Chooses a break out of a trap, if the walk should leave one and no seamless step does.
 fn Improviser.choose_trap_exit(self, guide: Label?, edit rng: random.Rng) -> Size? {
   claim if result is some(position) {
-    @can_break_out_of_trap() and @may_play(position) and not @is_in_trap(position)
+    @stay_calls_for_break() and @may_play(position) and not @is_in_trap(position)
   }
 
   claim if result is some(position) {
     @heeds_guide(position, guide) and @heeds_patience(position, guide)
   }
 
-  claim if result is none and guide is none { not @can_break_out_of_trap() }
+  claim if result is none and guide is none { not @stay_calls_for_break() }
 
   if not @should_leave_trap(guide) { return none }
 

@@ -240,13 +240,13 @@ pub fn Improviser.next(edit self, random_number: u64, guide: Label? = none) -> S
 
   claim if guide is none and result is some(step) {
     every trap: List<Size> {
-      if (old self).is_time_to_leave(trap) { step.move == :break and not trap.has(step.position) }
+      if (old self).must_break_out_of(trap) { step.move == :break and not trap.has(step.position) }
     }
   }
 
   // Whether it's time to leave a trap doesn't depend on the guide, which can only put that off.
   claim if result is some(step) {
-    if (old self).after_looking().can_break_out_of_trap() {
+    if (old self).after_looking().stay_calls_for_break() {
       guide is not none or step.move == :break
     } else {
       step.move != :break or (old self).is_worth_a_break(step.position, guide)
@@ -262,11 +262,11 @@ pub fn Improviser.next(edit self, random_number: u64, guide: Label? = none) -> S
   @check_guide(guide)
   proof trap_can_be_played(self)
   proof there_is_one_trap(self)
-  prove if @can_break_out_of_trap() { (old self).may_break_out_of(@known_trap()) }
+  prove if @stay_calls_for_break() { (old self).may_break_out_of(@known_trap()) }
 
   prove every trap: List<Size> {
-    if (old self).is_time_to_leave(trap) {
-      @is_trap(trap) and @has_stayed_in(trap, 1) and @can_break_out_of_trap()
+    if (old self).must_break_out_of(trap) {
+      @is_trap(trap) and @has_stayed_in(trap, 1) and @stay_calls_for_break()
     }
   }
 

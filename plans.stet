@@ -25,7 +25,7 @@ pub fn Improviser.plan(
 
   claim if result is some(steps) and not guides.is_empty() {
     any exit: Exit {
-      start.is_due(exit, guides) and start.is_best(route_of(steps), guides, ending, exit)
+      start.patience_asks_for(exit, guides) and start.is_best(route_of(steps), guides, ending, exit)
     }
   }
 
@@ -96,12 +96,12 @@ fn Improviser.plan_step(
   if at == 0 {
     @look_again_at_deadline()
     @check_guide(tables.chart.guides[0])
-    way_out = @way_out(tables.chart.guides, edit rng)
-    spec exit = @exit_for(way_out)
+    must_leave = @what_to_leave(tables.chart.guides, edit rng)
+    spec exit = @exit_for(must_leave)
     proof rut_ignores_trap(start, self, tables.chart.guides[0])
-    proof tired_trap_is_heard_out(start, self, tables.chart.guides)
-    prove start.is_due(exit, tables.chart.guides)
-    choices = @keep_ways_out(choices, way_out)
+    proof stay_agrees_with_history(start, self, tables.chart.guides)
+    prove start.patience_asks_for(exit, tables.chart.guides)
+    choices = @keep_ways_out(choices, must_leave)
   }
 
   position = @choose_among(cheapest(choices, costs), tables.chart.groups, edit rng)
@@ -139,13 +139,10 @@ fn possible_positions(costs: [Cost]) -> List<Size> {
   List.filled_by(costs.size, position => Size(position)).filter(at => costs[at] < impossible)
 }
 
-// Says whether the walk is tired of a trap, and a guide prefers a label that's only outside it.
-fn Improviser.is_called_out_of_trap(self, guides: [Label?]) -> Bool {
-  claim result == @is_called_out(guides)
+fn Improviser.has_guide_to_leave_for(self, guides: [Label?]) -> Bool {
+  claim result == @prefers_label_outside(@known_trap(), guides)
 
-  @preferences.guidance == :prefer
-    and @is_stay_used_up()
-    and guides.any(guide => @is_only_outside_trap(guide))
+  @preferences.guidance == :prefer and guides.any(guide => @is_only_outside_trap(guide))
 }
 
 fn Improviser.is_only_outside_trap(self, guide: Label?) -> Bool {
@@ -165,29 +162,30 @@ fn Improviser.is_only_outside_trap(self, guide: Label?) -> Bool {
   is_outside
 }
 
-// Says whether a plan has to start by leaving a rut, a trap or both. Unless its guides call it out
-// of a trap, that's whatever a single step with the first one would have to leave.
-fn Improviser.way_out(self, guides: [Label?], edit rng: random.Rng) -> Wish<Label> {
+// What a plan's first step has to leave, if it can.
+data MustLeave { rut: Bool, trap: Bool }
+
+// A plan has to leave whatever a single step with its first guide would. Once the stay in a trap is
+// used up, it also has to leave that for any guide that prefers a label that's only outside.
+fn Improviser.what_to_leave(self, guides: [Label?], edit rng: random.Rng) -> MustLeave {
   require not guides.is_empty()
-  claim if @must_leave_rut(guides[0]) { result.must_be_fresh }
-  claim if result.must_be_fresh { @must_leave_rut(guides[0]) or result.must_leave_trap }
-  claim if result.must_leave_trap { @is_stay_used_up() }
-  claim if @is_called_out(guides) { result.must_leave_trap }
-  claim if guides[0] is none and @can_break_out_of_trap() { result.must_leave_trap }
+  claim if @must_leave_rut(guides[0]) { result.rut }
+  claim if result.rut { @must_leave_rut(guides[0]) or result.trap }
+  claim if result.trap { @is_stay_used_up() }
+  claim if @is_stay_used_up() and @prefers_label_outside(@known_trap(), guides) { result.trap }
+  claim if guides[0] is none and @stay_calls_for_break() { result.trap }
 
   guide = guides[0]
-  is_in_rut = @is_in_rut()
-  single_leaves = @choose_trap_exit(guide, edit rng) is not none
-  if single_leaves or @is_called_out_of_trap(guides) {
-    return Wish { label: none, must_be_fresh: is_in_rut, must_leave_trap: true }
+  single_breaks_out = @choose_trap_exit(guide, edit rng) is not none
+  if single_breaks_out or (@is_stay_used_up() and @has_guide_to_leave_for(guides)) {
+    return MustLeave { rut: @is_in_rut(), trap: true }
   }
 
   // Whether a single step leaves a rut doesn't depend on chance, so one try settles it.
   single = @choose_ignoring_trap(guide, edit rng) else panic("a route's first step may be played")
-  Wish {
-    label: none,
-    must_be_fresh: is_in_rut and @is_fresh(single),
-    must_leave_trap: @should_leave_trap(guide) and @always_leaves_trap(single, guide),
+  MustLeave {
+    rut: @is_in_rut() and @is_fresh(single),
+    trap: @should_leave_trap(guide) and @always_leaves_trap(single, guide),
   }
 }
 
@@ -209,9 +207,9 @@ fn Improviser.always_leaves_trap(self, single: Size, guide: Label?) -> Bool {
   @watch.stay is some(stay) and not stay.trap.list.any(position => @can_play(position, wish))
 }
 
-// Keeps the choices that leave what the wish says to, as far as any do.
-fn Improviser.keep_ways_out(self, take choices: List<Size>, wish: Wish<Label>) -> List<Size> {
-  spec exit = @exit_for(wish)
+// Keeps the choices that leave what they must, as far as any do.
+fn Improviser.keep_ways_out(self, take choices: List<Size>, must_leave: MustLeave) -> List<Size> {
+  spec exit = @exit_for(must_leave)
   claim result.is_empty() == (old choices).is_empty()
   claim every kept in result {
     (old choices).has(kept) and every other in old choices {
@@ -223,8 +221,8 @@ fn Improviser.keep_ways_out(self, take choices: List<Size>, wish: Wish<Label>) -
     }
   }
 
-  if wish.must_be_fresh { choices = narrow(choices, position => @is_fresh(position)) }
-  if wish.must_leave_trap {
+  if must_leave.rut { choices = narrow(choices, position => @is_fresh(position)) }
+  if must_leave.trap {
     choices = narrow(choices, position => not @is_in_trap(position))
   }
 
@@ -361,7 +359,7 @@ pub spec fn Improviser.misses_in(self, route: [Size], guides: [Label?]) -> Int {
   @misses_in(route[..at], guides) + if is_miss { 1 } else { 0 }
 }
 
-// What a plan's first step has to leave, if it can. `trap` is empty if there's none to leave.
+// A MustLeave as the claims see it, with the trap's positions, or none if it needn't be left.
 pub spec data Exit { is_from_rut: Bool, trap: List<Size> }
 
 // Every step that the claims of `next` allow leaves the rut.
@@ -371,25 +369,22 @@ pub spec fn Improviser.must_leave_rut(self, guide: Label?) -> Bool {
   }
 }
 
-// This leaves open which guides hold the walk in a trap that it's tired of.
-pub spec fn Improviser.is_due(self, exit: Exit, guides: [Label?]) -> Bool {
+// Says whether patience could ask this exit of a plan. It leaves open which guides hold the walk in
+// a trap.
+pub spec fn Improviser.patience_asks_for(self, exit: Exit, guides: [Label?]) -> Bool {
   guide = guides.first() else return false
   (if @must_leave_rut(guide) { exit.is_from_rut })
     and (if exit.is_from_rut { @must_leave_rut(guide) or not exit.trap.is_empty() })
-    and (exit.trap.is_empty() or @has_heard_out(exit.trap))
+    and (exit.trap.is_empty() or @has_played_enough_of(exit.trap))
     and every trap: List<Size> {
-      if @is_time_to_leave(trap) and (guide is none or @calls_out_of(trap, guides)) {
+      if @must_break_out_of(trap) and (guide is none or @prefers_label_outside(trap, guides)) {
         every position in trap { exit.trap.has(position) }
       }
     }
 }
 
-spec fn Improviser.is_called_out(self, guides: [Label?]) -> Bool {
-  @is_stay_used_up() and @calls_out_of(@known_trap(), guides)
-}
-
 // One of the guides prefers a label that's on something unbanned, and on nothing in the trap.
-pub spec fn Improviser.calls_out_of(self, trap: [Size], guides: [Label?]) -> Bool {
+pub spec fn Improviser.prefers_label_outside(self, trap: [Size], guides: [Label?]) -> Bool {
   @preferences.guidance == :prefer and any guide in guides { @is_only_outside(trap, guide) }
 }
 

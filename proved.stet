@@ -119,7 +119,7 @@ pub fn time_stay(
     invariant steps <= due or (steps == due + 1 and player.repeats_in_a_row() == 0)
 
     if turn.restarts { player.restart() }
-    prove if steps >= due { player.is_time_to_leave(trap) or player.is_led_out_of(trap) } by {
+    prove if steps >= due { player.must_break_out_of(trap) or player.is_led_out_of(trap) } by {
       long_stay_ends(player, trap, patience)
     }
 

@@ -74,8 +74,9 @@ pub spec fn Improviser.notices_trap(self, size: Int) -> Bool {
       and lowest_bit(@ruts.step_count) >= max(size, steps + 1))
 }
 
-// The trap is a real one, the walk has enjoyed it for long enough, and only a break leaves it.
-pub spec fn Improviser.is_time_to_leave(self, trap: [Size]) -> Bool {
+// An unguided step has to break out of a real trap that it knows of, once the walk has enjoyed it
+// for long enough, if only a break leaves it.
+pub spec fn Improviser.must_break_out_of(self, trap: [Size]) -> Bool {
   @is_trap(trap)
     and @preferences.patience is some(steps)
     and @has_stayed_in(trap, trap.size + 2 * steps)
@@ -83,14 +84,15 @@ pub spec fn Improviser.is_time_to_leave(self, trap: [Size]) -> Bool {
     and @only_a_break_leaves(trap)
 }
 
+// No step breaks for a trap's sake unless this holds.
 pub spec fn Improviser.may_break_out_of(self, trap: [Size]) -> Bool {
-  @has_heard_out(trap) and @only_a_break_leaves(trap)
+  @has_played_enough_of(trap) and @only_a_break_leaves(trap)
 }
 
 // The walk is in a real trap, and has played its size and twice the patience there. But a ban since
 // it last played anything else may have taken that out of the trap. Then it's enough that the stay
 // was noticed at least the trap's size in steps ago.
-pub spec fn Improviser.has_heard_out(self, trap: [Size]) -> Bool {
+pub spec fn Improviser.has_played_enough_of(self, trap: [Size]) -> Bool {
   @is_trap(trap)
     and @run.end > 0
     and paths_in(@keys(), @bans, @preferences.min_context).leads_into(@run.end - 1, trap)
@@ -118,10 +120,6 @@ fn Improviser.after_looking(self) -> Improviser<Item, K, Label> {
   looked.look_for_trap()
   looked.look_again_at_deadline()
   looked
-}
-
-spec fn Improviser.can_break_out_of_trap(self) -> Bool {
-  @is_stay_used_up() and @only_a_break_leaves(@known_trap())
 }
 
 // Says whether a single step may play this position, for any reason but to leave a trap.

@@ -347,6 +347,12 @@ spec fn Improviser.known_trap(self) -> [Size] {
   if @watch.stay is some(stay) and stay.certainty is :sure_since(_) { stay.trap.list } else { [] }
 }
 
+// By the walk's own record, an unguided step would now break out of a trap. `must_break_out_of` and
+// `may_break_out_of` bound this from each side, by what was really played.
+spec fn Improviser.stay_calls_for_break(self) -> Bool {
+  @is_stay_used_up() and @only_a_break_leaves(@known_trap())
+}
+
 spec fn Improviser.differs_only_in_stay(self, later: Improviser<Item, K, Label>) -> Bool {
   identical(later, Improviser { ..self, watch: later.watch })
     and later.watch.last_ban == @watch.last_ban

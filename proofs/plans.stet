@@ -25,11 +25,8 @@ spec fn Improviser.has_stepped_to(self, position: Size, later: Improviser<Item, 
   later.heard() == @heard() + [position] and later.spot() == @spot().after(position)
 }
 
-spec fn Improviser.exit_for(self, wish: Wish<Label>) -> Exit {
-  Exit {
-    is_from_rut: wish.must_be_fresh,
-    trap: if wish.must_leave_trap { @known_trap() } else { [] },
-  }
+spec fn Improviser.exit_for(self, must_leave: MustLeave) -> Exit {
+  Exit { is_from_rut: must_leave.rut, trap: if must_leave.trap { @known_trap() } else { [] } }
 }
 
 spec fn Improviser.starts_best(self, chart: Chart<Label>, first: Size, exit: Exit) -> Bool {
@@ -48,7 +45,7 @@ spec fn Improviser.is_best_start(self, chart: Chart<Label>, first: Size) -> Bool
   opaque
 
   chart.guides.size > 0 and any exit: Exit {
-    @is_due(exit, chart.guides) and @starts_best(chart, first, exit)
+    @patience_asks_for(exit, chart.guides) and @starts_best(chart, first, exit)
   }
 }
 
@@ -110,7 +107,7 @@ proof fn rut_ignores_trap<Item: Copy + Owned, K: Key + Copy + Owned, Label: Equa
   }
 }
 
-proof fn tired_trap_is_heard_out<Item: Copy + Owned, K: Key + Copy + Owned, Label: Equal + Copy + Owned>(
+proof fn stay_agrees_with_history<Item: Copy + Owned, K: Key + Copy + Owned, Label: Equal + Copy + Owned>(
   start: Improviser<Item, K, Label>,
   looked: Improviser<Item, K, Label>,
   guides: [Label?],
@@ -121,24 +118,24 @@ proof fn tired_trap_is_heard_out<Item: Copy + Owned, K: Key + Copy + Owned, Labe
   }
 
   claim if looked.is_stay_used_up() {
-    start.has_heard_out(looked.known_trap()) and not looked.known_trap().is_empty()
+    start.has_played_enough_of(looked.known_trap()) and not looked.known_trap().is_empty()
   }
 
   claim every trap: List<Size> {
-    if start.is_time_to_leave(trap) {
-      looked.can_break_out_of_trap() and every position in trap { looked.is_in_trap(position) }
+    if start.must_break_out_of(trap) {
+      looked.stay_calls_for_break() and every position in trap { looked.is_in_trap(position) }
     }
   }
 
   claim every trap: List<Size> {
-    if start.is_time_to_leave(trap) and start.calls_out_of(trap, guides) {
-      looked.is_called_out(guides)
+    if start.must_break_out_of(trap) and start.prefers_label_outside(trap, guides) {
+      looked.prefers_label_outside(looked.known_trap(), guides)
     }
   }
 
   there_is_one_trap(looked)
   prove every trap: List<Size> {
-    if start.is_time_to_leave(trap) { looked.is_trap(trap) and looked.has_stayed_in(trap, 1) }
+    if start.must_break_out_of(trap) { looked.is_trap(trap) and looked.has_stayed_in(trap, 1) }
   }
 }
 
@@ -331,7 +328,8 @@ proof fn whole_course_is_best<Item: Copy + Owned, K: Key + Copy + Owned, Label: 
     player.is_on_course(chart, route)
   claim player.is_route(route, route.size, ending)
   claim any exit: Exit {
-    player.is_due(exit, chart.guides) and player.is_best(route, chart.guides, ending, exit)
+    player.patience_asks_for(exit, chart.guides)
+      and player.is_best(route, chart.guides, ending, exit)
   }
 
   best_at_end(chart, player.spot_after(route))

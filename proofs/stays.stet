@@ -116,7 +116,7 @@ pub proof fn long_stay_ends<Item: Copy + Owned, K: Key + Copy + Owned, Label: Eq
   require player.preferences.patience is some(steps) and steps == patience
   require player.is_trap(trap), player.has_stayed_in(trap, trap.size + 2 * patience)
   require player.notices_trap(trap.size), player.has_room_outside(trap)
-  claim player.is_time_to_leave(trap) or player.is_led_out_of(trap)
+  claim player.must_break_out_of(trap) or player.is_led_out_of(trap)
 
   spec paths = paths_in(player.keys(), player.bans, player.preferences.min_context)
   trap_is_closed(paths, patience, trap, player.run.end - 1)
