@@ -4,6 +4,9 @@
 //     var player = Improviser<Text, Text>.new()
 //     for word in "the cat saw the dog and the dog ran".words() { player.learn(word, word) }
 //     step = player.next(rng.next()) else return
+//
+// This file has the public types and the basic calls. choices.stet chooses a single step,
+// stays.stet says when to leave a trap, and rules.stet defines the terms that the claims use.
 
 pub module
 
@@ -178,103 +181,36 @@ pub fn Improviser.restart(edit self) {
 // same numbers give the same steps. `guide` is the label that you'd like the item to have. If
 // nothing that may be played has it, the walk goes on without.
 pub fn Improviser.next(edit self, random_number: u64, guide: Label? = none) -> Step<Item, Label>? {
+  spec start = old self
   claim terminates
-  claim (old self).has_same_setup(self)
-  claim if result is some(step) { (old self).may_play(step.position) }
-  claim if result is none {
-    identical(self, old self) and every position in 0..@items.size { not @may_play(position) }
-  }
-
+  claim start.has_same_setup(self)
   claim if result is some(step) {
-    identical(step.item, @items[step.position]) and identical(step.label, @labels[step.position])
+    start.may_play(step.position)
+      and start.is_true_step(step, start.place())
+      and start.has_stepped_to(step.position, self)
+      and start.counts_toward_ruts(step.position, self)
+      and start.heeds_guide(step.position, guide)
+      and start.heeds_patience(step.position, guide)
+      and start.is_no_needless_break(step, guide)
+      and (guide is not none or start.leaves_trap_if_it_must(step))
+  } else {
+    identical(self, start) and every position in 0..@items.size { not @may_play(position) }
   }
 
+  // Only the laws in proved.stet need these two.
+  claim if result is not none { start.looks_on_schedule(self) }
   claim if result is some(step) {
-    step.from == (old self).place()
-      and @place() == step.position + 1
-      and @run_end() == step.position + 1
-      and @run_length() == (old self).run_length_with(step.position)
+    start.follows_unguided_look(step, guide, start.after_looking())
   }
 
-  claim if result is some(step) {
-    if step.position == step.from {
-      step.move == :copy
-    } else if have_same_context(@keys(), step.from, step.position, @preferences.min_context) {
-      step.move == :jump
-    } else {
-      step.move == :break
-    }
-  }
-
-  claim if result is some(step) {
-    @heard() == (old self).heard() + [step.position]
-      and @repeats_in_a_row() == (old self).repeats_with(step.position)
-  }
-
-  claim identical(@ruts.closed_loop, old @ruts.closed_loop)
-    or @ruts.closed_loop.is_empty()
-    or @ruts.closed_loop.is_closed(@keys(), @bans, @place(), @preferences.min_context)
-
-  // These two say when loops and traps are noticed, so that proved.stet can bound a stay in a trap.
-  claim if result is not none and @preferences.patience is some(steps) {
-    if @heard().size % steps == 0 {
-      @has_just_looked_for_loop()
-    } else {
-      identical(@ruts.closed_loop, old @ruts.closed_loop)
-    }
-  }
-
-  claim if result is not none {
-    every trap: List<Size> {
-      if @is_trap(trap) and @has_stayed_in(trap, 2) and (old self).notices_trap(trap.size) {
-        @has_noticed_trap()
-      }
-    }
-  }
-
-  claim if result is some(step) and step.move == :break {
-    (old self).is_worth_a_break(step.position, guide) or any trap: List<Size> {
-      (old self).may_break_out_of(trap) and not trap.has(step.position)
-    }
-  }
-
-  claim if guide is none and result is some(step) {
-    every trap: List<Size> {
-      if (old self).must_break_out_of(trap) { step.move == :break and not trap.has(step.position) }
-    }
-  }
-
-  // Whether it's time to leave a trap doesn't depend on the guide, which can only put that off.
-  claim if result is some(step) {
-    if (old self).after_looking().stay_calls_for_break() {
-      guide is not none or step.move == :break
-    } else {
-      step.move != :break or (old self).is_worth_a_break(step.position, guide)
-    }
-  }
-
-  claim if result is some(step) { (old self).heeds_guide(step.position, guide) }
-  claim if result is some(step) { (old self).heeds_patience(step.position, guide) }
-
-  proof trap_can_be_played(self)
-  @look_for_trap()
-  if not @watch.trusts_hold_by(guide, @ruts.step_count) { @look_again_at_deadline() }
-  @check_guide(guide)
-  proof trap_can_be_played(self)
+  @review_stay(guide)
   proof there_is_one_trap(self)
-  prove if @stay_calls_for_break() { (old self).may_break_out_of(@known_trap()) }
-
-  prove every trap: List<Size> {
-    if (old self).must_break_out_of(trap) {
-      @is_trap(trap) and @has_stayed_in(trap, 1) and @stay_calls_for_break()
-    }
-  }
-
   var rng = random.new(random_number)
   position = try @choose(guide, edit rng)
   @step_to(position)
 }
 
+// Plays a position, whether a single step, a plan or a quote chose it.
 fn Improviser.step_to(edit self, position: Size) -> Step<Item, Label> {
   require position < @items.size
 

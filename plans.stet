@@ -99,7 +99,8 @@ fn Improviser.plan_step(
     must_leave = @what_to_leave(tables.chart.guides, edit rng)
     spec exit = @exit_for(must_leave)
     proof rut_ignores_trap(start, self, tables.chart.guides[0])
-    proof stay_agrees_with_history(start, self, tables.chart.guides)
+    proof stay_agrees_with_history(start, self)
+    proof label_is_outside_known_trap(start, self, tables.chart.guides)
     prove start.patience_asks_for(exit, tables.chart.guides)
     choices = @keep_ways_out(choices, must_leave)
   }
@@ -274,26 +275,9 @@ pub spec fn route_of<Item: Copy + Owned, Label: Copy + Owned>(
   steps.map(step => step.position)
 }
 
-// The source, the bans and the preferences are the same.
-pub spec fn Improviser.has_same_setup(self, later: Improviser<Item, K, Label>) -> Bool {
-  identical(later, Improviser {
-    ..self,
-    run: later.run,
-    is_new_phrase: later.is_new_phrase,
-    ruts: later.ruts,
-    watch: later.watch,
-  }) and later.watch.last_ban == @watch.last_ban
-}
-
 // Playing the route takes the walk to where `later` is.
 pub spec fn Improviser.leads_by(self, route: [Size], later: Improviser<Item, K, Label>) -> Bool {
   later.heard() == @heard() + route and later.spot() == @spot_after(route)
-}
-
-pub type Spot = routes.Spot
-
-pub spec fn Improviser.spot(self) -> Spot {
-  Spot { place: @place(), run_end: @run_end(), run_length: @run_length() }
 }
 
 pub spec fn Improviser.spot_after(self, route: [Size]) -> Spot {
@@ -326,20 +310,6 @@ pub spec fn Improviser.are_true_steps(self, steps: [Step<Item, Label>]) -> Bool 
   every at, step in steps {
     @is_true_step(step, if at == 0 { @place() } else { steps[at - 1].position + 1 })
   }
-}
-
-// The step has its own item and label, and says how it was really reached from `place`.
-pub spec fn Improviser.is_true_step(self, step: Step<Item, Label>, place: Int) -> Bool {
-  step.position < @items.size
-    and identical(step.item, @items[step.position])
-    and identical(step.label, @labels[step.position])
-    and step.from == place
-    and (step.move == :copy) == (step.position == place)
-    and (step.move == :break) == @is_break(place, step.position)
-}
-
-pub spec fn Improviser.is_break(self, place: Int, position: Int) -> Bool {
-  position != place and not have_same_context(@keys(), place, position, @preferences.min_context)
 }
 
 pub spec fn Improviser.breaks_in(self, route: [Size]) -> Int {

@@ -1,6 +1,8 @@
 // Defines the terms that the claims about steps are written in. Nothing here is built.
 part of improvise
 
+// The source, and where the walk is.
+
 pub spec fn Improviser.keys(self) -> [K] { @oracle.keys }
 
 pub spec fn Improviser.run_end(self) -> Int { @run.end }
@@ -21,6 +23,58 @@ pub spec fn Improviser.may_play(self, position: Size) -> Bool {
 // Every position that was played, in order.
 pub spec fn Improviser.heard(self) -> [Size] { @ruts.heard }
 
+// Says whether this position could be reached by a copy or an ordinary jump.
+pub spec fn Improviser.is_seamless(self, position: Int) -> Bool {
+  position == @place() or have_same_context(@keys(), @place(), position, @preferences.min_context)
+}
+
+pub spec fn Improviser.has_label(self, position: Int, guide: Label?) -> Bool {
+  guide is not none and 0 <= position < @labels.size and @labels[position] == guide
+}
+
+// What every step does, whether it's single, planned or quoted.
+
+// The source, the bans and the preferences are the same.
+pub spec fn Improviser.has_same_setup(self, later: Improviser<Item, K, Label>) -> Bool {
+  identical(later, Improviser {
+    ..self,
+    run: later.run,
+    is_new_phrase: later.is_new_phrase,
+    ruts: later.ruts,
+    watch: later.watch,
+  }) and later.watch.last_ban == @watch.last_ban
+}
+
+// The step has its own item and label, and says how it was really reached from `place`.
+pub spec fn Improviser.is_true_step(self, step: Step<Item, Label>, place: Int) -> Bool {
+  step.position < @items.size
+    and identical(step.item, @items[step.position])
+    and identical(step.label, @labels[step.position])
+    and step.from == place
+    and (step.move == :copy) == (step.position == place)
+    and (step.move == :break) == @is_break(place, step.position)
+}
+
+pub spec fn Improviser.is_break(self, place: Int, position: Int) -> Bool {
+  position != place and not have_same_context(@keys(), place, position, @preferences.min_context)
+}
+
+pub type Spot = routes.Spot
+
+pub spec fn Improviser.spot(self) -> Spot {
+  Spot { place: @place(), run_end: @run_end(), run_length: @run_length() }
+}
+
+pub spec fn Improviser.has_stepped_to(
+  self,
+  position: Size,
+  later: Improviser<Item, K, Label>,
+) -> Bool {
+  later.heard() == @heard() + [position] and later.spot() == @spot().after(position)
+}
+
+// Ruts.
+
 pub spec fn Improviser.is_repeat(self, position: Int) -> Bool {
   @ruts.counts_as_repeat(position, @preferences.patience)
 }
@@ -32,13 +86,17 @@ pub spec fn Improviser.repeats_with(self, position: Int) -> Int {
   if @is_repeat(position) { @repeats_in_a_row() + 1 } else { 0 }
 }
 
-// Says whether this position could be reached by a copy or an ordinary jump.
-pub spec fn Improviser.is_seamless(self, position: Int) -> Bool {
-  position == @place() or have_same_context(@keys(), @place(), position, @preferences.min_context)
-}
-
-pub spec fn Improviser.has_label(self, position: Int, guide: Label?) -> Bool {
-  guide is not none and 0 <= position < @labels.size and @labels[position] == guide
+// The step is counted truly as a repeat or not, and any closed loop that it finds really is closed.
+pub spec fn Improviser.counts_toward_ruts(
+  self,
+  position: Size,
+  later: Improviser<Item, K, Label>,
+) -> Bool {
+  found = later.ruts.closed_loop
+  later.repeats_in_a_row() == @repeats_with(position)
+    and (identical(found, @ruts.closed_loop)
+      or found.is_empty()
+      or found.is_closed(@keys(), @bans, later.place(), @preferences.min_context))
 }
 
 // Says whether the walk is in a rut, and playing this position would leave it.
@@ -46,12 +104,7 @@ pub spec fn Improviser.leaves_rut(self, position: Int) -> Bool {
   @preferences.patience is some(steps) and @repeats_in_a_row() >= steps and not @is_repeat(position)
 }
 
-pub spec fn Improviser.has_just_looked_for_loop(self) -> Bool {
-  found = @ruts.closed_loop
-  found.is_empty()
-    or (found.is_closed(@keys(), @bans, @place(), @preferences.min_context)
-      and found.leaves_something_out(@items.size, @bans))
-}
+// Traps, by what was really played.
 
 pub spec fn Improviser.is_trap(self, positions: [Size]) -> Bool {
   @preferences.patience is some(steps)
@@ -114,13 +167,7 @@ pub spec fn Improviser.only_a_break_leaves(self, trap: [Size]) -> Bool {
     }
 }
 
-// Only claims call this. It's no spec function, since those can't rely on a call that edits.
-fn Improviser.after_looking(self) -> Improviser<Item, K, Label> {
-  var looked = self
-  looked.look_for_trap()
-  looked.look_again_at_deadline()
-  looked
-}
+// What a single step may choose.
 
 // Says whether a single step may play this position, for any reason but to leave a trap.
 pub spec fn Improviser.could_choose(self, position: Size, guide: Label?) -> Bool {
@@ -128,6 +175,18 @@ pub spec fn Improviser.could_choose(self, position: Size, guide: Label?) -> Bool
     and (@is_seamless(position) or @is_worth_a_break(position, guide))
     and @heeds_guide(position, guide)
     and @heeds_patience(position, guide)
+}
+
+pub spec fn Improviser.is_no_needless_break(self, step: Step<Item, Label>, guide: Label?) -> Bool {
+  step.move != :break
+    or @is_worth_a_break(step.position, guide)
+    or any trap: List<Size> { @may_break_out_of(trap) and not trap.has(step.position) }
+}
+
+pub spec fn Improviser.leaves_trap_if_it_must(self, step: Step<Item, Label>) -> Bool {
+  every trap: List<Size> {
+    if @must_break_out_of(trap) { step.move == :break and not trap.has(step.position) }
+  }
 }
 
 // Unless it's out of a trap, a break has to do what each seamless step wouldn't: leave a rut, or

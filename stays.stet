@@ -52,6 +52,30 @@ data Hold<Label: Equal + Copy + Owned> { label: Label, checked_at: Size, trusted
 
 // When to leave.
 
+// Brings the stay up to date before a single step.
+fn Improviser.review_stay(edit self, guide: Label?) {
+  spec start = old self
+  claim terminates
+  claim start.looks_and_becomes(self) and start.overlooks_no_trap(self)
+  claim identical(self, start) or any position in 0..@items.size { @may_play(position) }
+  claim if @stay_calls_for_break() { start.may_break_out_of(@known_trap()) }
+  claim every trap: List<Size> {
+    if start.must_break_out_of(trap) { @stay_calls_for_break() and @knows_trap(trap) }
+  }
+
+  // A guide can only put the break off.
+  claim if guide is none or @stay_calls_for_break() {
+    @stay_calls_for_break() == start.after_looking().stay_calls_for_break()
+  }
+
+  proof trap_can_be_played(self)
+  @look_for_trap()
+  if not @watch.trusts_hold_by(guide, @ruts.step_count) { @look_again_at_deadline() }
+  @check_guide(guide)
+  proof trap_can_be_played(self)
+  proof stay_agrees_with_history(start, self)
+}
+
 // `check_guide` has to come first, or no guide is known to hold the walk.
 fn Improviser.should_leave_trap(self, guide: Label?) -> Bool {
   @is_stay_used_up() and not @watch.is_held_by(guide)
@@ -168,12 +192,8 @@ fn Stay.is_for(self, preferences: Preferences) -> Bool {
 // each power of two that's over the patience.
 fn Improviser.look_for_trap(edit self) {
   claim terminates
-  claim (old self).looks_and_becomes(self)
-  claim if not @watch.is_sure() {
-    identical(@watch, (old @watch).in_doubt()) and every trap: List<Size> {
-      not (@is_trap(trap) and @has_stayed_in(trap, 1) and (old self).notices_trap(trap.size))
-    }
-  }
+  claim (old self).looks_and_becomes(self) and (old self).overlooks_no_trap(self)
+  claim @watch.is_sure() or identical(@watch, (old @watch).in_doubt())
 
   // The caller sets the preferences directly, so this is the first chance to see a change.
   if @watch.stay is some(stay) and not stay.is_for(@preferences) { @watch.note_change() }
@@ -347,6 +367,10 @@ spec fn Improviser.known_trap(self) -> [Size] {
   if @watch.stay is some(stay) and stay.certainty is :sure_since(_) { stay.trap.list } else { [] }
 }
 
+spec fn Improviser.knows_trap(self, trap: [Size]) -> Bool {
+  every position: Size { trap.has(position) == @known_trap().has(position) }
+}
+
 // By the walk's own record, an unguided step would now break out of a trap. `must_break_out_of` and
 // `may_break_out_of` bound this from each side, by what was really played.
 spec fn Improviser.stay_calls_for_break(self) -> Bool {
@@ -367,6 +391,13 @@ spec fn Improviser.looks_and_becomes(self, later: Improviser<Item, K, Label>) ->
       stay.first_found_at == @heard().size
         or (@watch.stay is some(earlier) and earlier.first_found_at == stay.first_found_at)
     }
+}
+
+// If the walk isn't sure of a trap after a routine look, it's in none that the look was for.
+spec fn Improviser.overlooks_no_trap(self, later: Improviser<Item, K, Label>) -> Bool {
+  later.watch.is_sure() or every trap: List<Size> {
+    not (later.is_trap(trap) and later.has_stayed_in(trap, 1) and @notices_trap(trap.size))
+  }
 }
 
 // The watch as a change leaves it. Any stay is kept, but it's in doubt.

@@ -21,10 +21,6 @@ spec fn Improviser.is_charted(self, chart: Chart<Label>, ending: K?) -> Bool {
     }
 }
 
-spec fn Improviser.has_stepped_to(self, position: Size, later: Improviser<Item, K, Label>) -> Bool {
-  later.heard() == @heard() + [position] and later.spot() == @spot().after(position)
-}
-
 spec fn Improviser.exit_for(self, must_leave: MustLeave) -> Exit {
   Exit { is_from_rut: must_leave.rut, trap: if must_leave.trap { @known_trap() } else { [] } }
 }
@@ -107,35 +103,16 @@ proof fn rut_ignores_trap<Item: Copy + Owned, K: Key + Copy + Owned, Label: Equa
   }
 }
 
-proof fn stay_agrees_with_history<Item: Copy + Owned, K: Key + Copy + Owned, Label: Equal + Copy + Owned>(
+proof fn label_is_outside_known_trap<Item: Copy + Owned, K: Key + Copy + Owned, Label: Equal + Copy + Owned>(
   start: Improviser<Item, K, Label>,
   looked: Improviser<Item, K, Label>,
   guides: [Label?],
 ) {
-  require start.looks_and_becomes(looked)
-  require looked.watch.is_sure() or every trap: List<Size> {
-    not (looked.is_trap(trap) and looked.has_stayed_in(trap, 1) and start.notices_trap(trap.size))
-  }
-
-  claim if looked.is_stay_used_up() {
-    start.has_played_enough_of(looked.known_trap()) and not looked.known_trap().is_empty()
-  }
-
+  require start.differs_only_in_stay(looked)
   claim every trap: List<Size> {
-    if start.must_break_out_of(trap) {
-      looked.stay_calls_for_break() and every position in trap { looked.is_in_trap(position) }
-    }
-  }
-
-  claim every trap: List<Size> {
-    if start.must_break_out_of(trap) and start.prefers_label_outside(trap, guides) {
+    if looked.knows_trap(trap) and start.prefers_label_outside(trap, guides) {
       looked.prefers_label_outside(looked.known_trap(), guides)
     }
-  }
-
-  there_is_one_trap(looked)
-  prove every trap: List<Size> {
-    if start.must_break_out_of(trap) { looked.is_trap(trap) and looked.has_stayed_in(trap, 1) }
   }
 }
 

@@ -47,6 +47,73 @@ proof fn there_is_one_trap<Item: Copy + Owned, K: Key + Copy + Owned, Label: Equ
   }
 }
 
+// Once the walk has looked, its record of the stay agrees with what was really played.
+proof fn stay_agrees_with_history<Item: Copy + Owned, K: Key + Copy + Owned, Label: Equal + Copy + Owned>(
+  start: Improviser<Item, K, Label>,
+  looked: Improviser<Item, K, Label>,
+) {
+  require start.looks_and_becomes(looked), start.overlooks_no_trap(looked)
+  claim if looked.is_stay_used_up() {
+    start.has_played_enough_of(looked.known_trap()) and not looked.known_trap().is_empty()
+  }
+
+  claim every trap: List<Size> {
+    if start.must_break_out_of(trap) { looked.stay_calls_for_break() and looked.knows_trap(trap) }
+  }
+
+  there_is_one_trap(looked)
+  prove every trap: List<Size> {
+    if start.must_break_out_of(trap) { looked.is_trap(trap) and looked.has_stayed_in(trap, 1) }
+  }
+}
+
+// What `next` claims for the laws in proved.stet.
+
+// Says when a step notices loops and traps, which bounds a stay in a trap.
+pub spec fn Improviser.looks_on_schedule(self, later: Improviser<Item, K, Label>) -> Bool {
+  (if @preferences.patience is some(steps) {
+    if later.heard().size % steps == 0 {
+      later.has_just_looked_for_loop()
+    } else {
+      identical(later.ruts.closed_loop, @ruts.closed_loop)
+    }
+  })
+    and every trap: List<Size> {
+      if later.is_trap(trap) and later.has_stayed_in(trap, 2) and @notices_trap(trap.size) {
+        later.has_noticed_trap()
+      }
+    }
+}
+
+pub spec fn Improviser.has_just_looked_for_loop(self) -> Bool {
+  found = @ruts.closed_loop
+  found.is_empty()
+    or (found.is_closed(@keys(), @bans, @place(), @preferences.min_context)
+      and found.leaves_something_out(@items.size, @bans))
+}
+
+// Whether it's time to leave a trap doesn't depend on the guide, which can only put that off.
+pub spec fn Improviser.follows_unguided_look(
+  self,
+  step: Step<Item, Label>,
+  guide: Label?,
+  looked: Improviser<Item, K, Label>,
+) -> Bool {
+  if looked.stay_calls_for_break() {
+    guide is not none or step.move == :break
+  } else {
+    step.move != :break or @is_worth_a_break(step.position, guide)
+  }
+}
+
+// Only claims call this. It's no spec function, since those can't rely on a call that edits.
+fn Improviser.after_looking(self) -> Improviser<Item, K, Label> {
+  var looked = self
+  looked.look_for_trap()
+  looked.look_again_at_deadline()
+  looked
+}
+
 // How long a stay can last. Within twice the larger of its size and the patience, a look finds the
 // trap. Within the patience, a look for a closed loop leaves something outside that isn't a repeat.
 
