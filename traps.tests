@@ -1,5 +1,5 @@
 import random
-import ./tests/trap_model { all_traps }
+import ./tests/support/trap_model { all_traps }
 
 test "it finds just the traps that the model does, up to the size that it's given" (seed: u64) {
   var rng = random.new(seed), oracle = Oracle<Int>.new(), bans = Bans.new(), banned = Set<Int>()

@@ -2,6 +2,7 @@
 // knows the loop from how it built the source, and nothing of how the package counts repeats.
 import improvise { Guidance, Improviser, Positive, Preferences, Step }
 import random
+import ./support/songs { Player, has_no_break, longest_stay, play, play_one, song, teach }
 
 data Session { player: Improviser<Text, Int>, patience: Positive, loop_keys: List<Int> }
 
@@ -102,72 +103,44 @@ test "nor does it for a preferred label that's nowhere in it" (seed: u64) {
   }
 }
 
-type Player = Improviser<Int, Int>
-
-fn player_of(tune_size: Size, ending: [Int]) -> Player {
-  var player = Player.new()
-  for key in List.filled_by(tune_size, at => -1 - at) + ending { player.learn(key, key) }
-  player
-}
-
-// Returns the most steps in a row that are at `first` or later.
-fn longest_stay(positions: [Size], first: Int) -> Int {
-  positions.split_where(position => position < first).map(stay => stay.size).max() else 0
-}
-
-fn play(edit player: Player, number: u64, guide: Text? = none, is_planned: Bool = false) -> Size {
-  if is_planned {
-    steps = player.plan(number, [guide]) else panic("there was no route")
-    return steps[0].position
-  }
-
-  player.next(number, guide)?.position else panic("the player fell silent")
-}
-
 test "a held note is left while it's still being fed in" {
   set_time_limit(120s)
   (period, is_planned) = each((1, false), (8, false), (32, false), (1, true))
-  var player = player_of(8, List.filled(8, 0)), rng = random.new(1)
-  positions = List.filled_by(10_000, at => {
+  var player = song(List.filled(8, 0), verse_size: 8), rng = random.new(1)
+  steps = List.filled_by(10_000, at => {
     if at % period == 0 { player.learn(0, 0) }
-    play(edit player, rng.next(), is_planned: is_planned)
+    play_one(edit player, rng.next(), is_planned: is_planned)
   })
 
-  expect longest_stay(positions, 10) <= 64
+  expect longest_stay(steps, 10) <= 64
 }
 
 test "so is a riff" {
-  var player = player_of(200, List.filled_by(12, at => at % 4)), rng = random.new(1)
-  positions = List.filled_by(10_000, at => {
+  var player = song(List.filled_by(12, at => at % 4)), rng = random.new(1)
+  steps = List.filled_by(10_000, at => {
     player.learn(at % 4, at % 4)
-    play(edit player, rng.next())
+    play_one(edit player, rng.next())
   })
 
-  expect longest_stay(positions, 202) <= 64
+  expect longest_stay(steps, 202) <= 64
 }
 
 // The verse and then a held note, with a label on the first `labeled` items of that.
-fn play_to_label(guidance: Guidance, labeled: Int) -> List<Step<Int>> {
-  var player = player_of(200, []), rng = random.new(1)
-  player.preferences.guidance = guidance
-  for at in 0..8 {
-    player.learn(0, 0, if at < labeled { "onset" } else { none })
-  }
-
-  List.filled_by(20_000, _ => player.next(rng.next(), "onset") else panic("the player fell silent"))
+fn song_with_onset(labeled: Size) -> Player {
+  var player = song([])
+  teach(edit player, List.filled(labeled, 0), "onset")
+  teach(edit player, List.filled(8 - labeled, 0))
+  player
 }
 
 test "a preferred label that only leads into a held note doesn't hold the walk there" {
-  positions = play_to_label(:prefer, 1).map(step => step.position)
-  expect longest_stay(positions, 202) <= 64 and positions.any(position => position < 200)
+  var player = song_with_onset(1)
+  steps = play(edit player, 20_000, 1, guide: "onset")
+  expect longest_stay(steps, 202) <= 64 and steps.any(step => step.position < 200)
 }
 
 test "the walk then leaves just as it would with no guide" (number: u64) {
-  var player = player_of(200, [])
-  for at in 0..8 {
-    player.learn(0, 0, if at == 0 { "onset" } else { none })
-  }
-
+  var player = song_with_onset(1)
   for _ in 0..64 { _ = player.quote(205, 206) }
   var unguided = copy player
   step = player.next(number, "onset")
@@ -175,14 +148,14 @@ test "the walk then leaves just as it would with no guide" (number: u64) {
 }
 
 test "a label does hold it if it's insisted on, or is on the whole note" {
-  expect play_to_label(:insist, 1).all(step => step.position == 200)
-  expect play_to_label(:prefer, 8).all(step => step.move != :break)
+  var insisting = song_with_onset(1), preferring = song_with_onset(8)
+  insisting.preferences.guidance = :insist
+  expect play(edit insisting, 20_000, 1, guide: "onset").all(step => step.position == 200)
+  expect has_no_break(play(edit preferring, 20_000, 1, guide: "onset"))
 }
 
 test "a plan's other guides don't free it from a closed loop that isn't a trap" (seed: u64) {
-  var player = Player.new(), rng = random.new(seed)
-  for key in 1..=8 { player.learn(key, key, "verse") }
-  for _ in 0..8 { player.learn(0, 0, "chorus") }
+  var player = song(List.filled(8, 0), verse_size: 8), rng = random.new(seed)
   guides = [some(Text("chorus"))] + List<Text?>.filled(15, "verse")
   for _ in 0..100 {
     steps = player.plan(rng.next(), guides) else panic("there was no route")

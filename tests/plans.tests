@@ -1,21 +1,7 @@
 // Plans whose best routes can be worked out by hand.
-import improvise { Guidance, Improviser, Move, Preferences, Step }
+import improvise { Guidance, Move, Preferences, Step }
 import random
-
-type Chord = c | f | g
-type Player = Improviser<u8, u8, Chord>
-
-// Every item is labeled C, but the one at `f_position`.
-fn player_of(keys: Str, f_position: Int) -> Player {
-  var player = Player.new(Preferences { min_context: 1 })
-  for position, key in keys.bytes {
-    player.learn(key, key, if position == f_position { :f } else { :c })
-  }
-
-  player
-}
-
-fn tune() -> Player { player_of("abcadea", f_position: 5) }
+import ./support/tunes { Chord, Player, player_of, tune }
 
 fn riff() -> Player { player_of("abcdbca", f_position: 3) }
 

@@ -1,18 +1,7 @@
 // Quotes whose steps can be worked out by hand.
-import improvise { Improviser, Move, Preferences, Step }
+import improvise { Move, Step }
 import random
-
-type Chord = c | f
-type Player = Improviser<u8, u8, Chord>
-
-fn tune() -> Player {
-  var player = Player.new(Preferences { min_context: 1 })
-  for key in "abcadea".bytes {
-    player.learn(key, key, if key == 'e' { :f } else { :c })
-  }
-
-  player
-}
+import ./support/tunes { Chord, Player, tune }
 
 // Returns the positions that were played, and how the first was reached and from where.
 fn quote(edit player: Player, start: Size, end: Size) -> (List<Size>, Move, Size) {

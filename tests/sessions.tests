@@ -2,8 +2,8 @@
 // The judge searches a plain list, and shares no code with the package.
 import improvise { Improviser, Move, Positive, Preferences, Step }
 import random
-import ./route_model { Faults, Request, RouteModel }
-import ./trap_model { all_traps, is_seamless }
+import ./support/route_model { Faults, Request, RouteModel }
+import ./support/trap_model { all_traps, is_seamless }
 
 type Player = Improviser<Text, Int, Int>
 

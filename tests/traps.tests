@@ -1,34 +1,11 @@
 // Judges the walk as a listener would, by how long a trap holds it.
-import improvise { Guidance, Improviser, Preferences, Step }
+import improvise { Guidance, Preferences, Step }
 import random
-import ./trap_model { StayModel, all_traps, is_seamless }
-
-type Player = Improviser<Int, Int>
-
-fn teach(edit player: Player, keys: [Int], label: Text) {
-  for key in keys { player.learn(key, key, label) }
+import ./support/songs {
+  Player, breaks_to_below, chorus, has_no_break, longest_stay, play, play_plans, song, teach,
+  tired_of_chorus, verse,
 }
-
-fn chorus() -> List<Int> { List.filled_by(120, at => at % 40) }
-
-// The verse's keys come nowhere else.
-fn song(ending: [Int], verse_size: Size = 200) -> Player {
-  var player = Player.new()
-  teach(edit player, List.filled_by(verse_size, at => -1 - at), "verse")
-  teach(edit player, ending, "chorus")
-  player
-}
-
-fn play(edit player: Player, count: Size, seed: Int, guide: Text? = none) -> List<Step<Int>> {
-  var rng = random.new(u64(seed))
-  List.filled_by(count, _ => player.next(rng.next(), guide) else panic("the player fell silent"))
-}
-
-// Returns the most steps in a row that are at the positions from `first` to `last`.
-fn longest_stay(steps: [Step<Int>], first: Int, last: Int) -> Int {
-  stays = steps.split_where(step => not (first <= step.position <= last))
-  stays.map(stay => stay.size).max() else 0
-}
+import ./support/trap_model { StayModel, all_traps, is_seamless }
 
 test "a long closing chorus is enjoyed for a while, and then left" {
   var player = song(chorus())
@@ -64,12 +41,6 @@ test "a source with no trap plays the steps that it always has" {
     == (4_879_466, 402)
 }
 
-fn has_no_break(steps: [Step<Int>]) -> Bool { steps.all(step => step.move != :break) }
-
-fn breaks_to_below(steps: [Step<Int>], end: Int) -> Bool {
-  steps.any(step => step.move == :break and step.position < end)
-}
-
 test "a piece is only interrupted if more than its patience lies outside" {
   seed = each(0..5)
   var with_count_in = song(chorus(), verse_size: 30), with_verse = song(chorus(), verse_size: 31)
@@ -100,7 +71,7 @@ test "a preferred label outside a trap is reached by the break that leaves it" {
 test "a label that's both in and out of a trap only holds the walk while the rest is banned" {
   var player = Player.new()
   teach(edit player, [1000], "chorus")
-  teach(edit player, List.filled_by(199, at => -1 - at), "verse")
+  teach(edit player, verse(199), "verse")
   teach(edit player, chorus(), "chorus")
   player.preferences.guidance = each(Guidance.all)
   player.ban(0, 1)
@@ -204,15 +175,6 @@ test "recency weighs where a break out of a trap lands" {
   for age, expected in [1000, 500, 250] { expect (counts[201 - age] - expected).abs() <= 70 }
 }
 
-fn play_plans(edit player: Player, count: Size, seed: Int, guide: Text? = none) -> List<Step<Int>> {
-  var rng = random.new(u64(seed)), steps = List<Step<Int>>()
-  for _ in 0..count {
-    steps += player.plan(rng.next(), List.filled(16, guide)) else panic("there was no route")
-  }
-
-  steps
-}
-
 test "plan after plan leaves a trap" {
   var player = song(chorus())
   steps = play_plans(edit player, 1250, each(0..2))
@@ -258,12 +220,6 @@ test "a plan that insists on those guides has no miss" {
   for at, step in plan_changes(:insist, "verse") {
     expect step.label == if at % 16 == 0 { "chorus" } else { "verse" }
   }
-}
-
-fn tired_of_chorus() -> Player {
-  var player = song(chorus())
-  expect player.plan(1, List<Text?>.filled(500, none)) is some(steps) and has_no_break(steps)
-  player
 }
 
 test "one plan may overstay in a trap, and its steps count toward leaving" {
@@ -347,7 +303,7 @@ test "plan after plan leaves a trap, whatever is banned or learned between them"
   set_time_limit(120s)
   chore = each(Chore.all)
   bound = if chore == :learn_chorus { 4216 } else { 466 }
-  expect longest_stay(plan_amid(chore, 5, 1250), 202, Int.max_value()) <= bound
+  expect longest_stay(plan_amid(chore, 5, 1250), 202) <= bound
 }
 
 test "that holds after an opening of any length" {
@@ -516,7 +472,7 @@ fn run_restless_session(seed: u64) -> Int {
   var rng = random.new(seed), stay = StayModel {}, last: Size = 0, exits = 0
   var player = Player.new(Preferences { ..random_preferences(edit rng), min_context: 1 })
   patience = player.preferences.patience else panic("only a limit is drawn")
-  teach(edit player, List.filled_by(patience + rng.between(1, 4), at => -1 - at), "verse")
+  teach(edit player, verse(patience + rng.between(1, 4)), "verse")
   key_count = rng.between(2, 5)
   teach(edit player, List.filled_by(rng.between(8, 20), _ => rng.below(key_count)), "chorus")
 
