@@ -169,7 +169,7 @@ test "a match that's a half-life older is half as likely" {
   expect is_near(counts[2], 1000) and is_near(counts[5], 2000) and is_near(counts[8], 4000)
 }
 
-test "breaks favor recent items too" {
+test "breaks favor recent items" {
   var player = player_of("xyz", Preferences { recency_half_life: 1 })
   counts = count_openings(edit player)
   expect is_near(counts[0], 1000) and is_near(counts[1], 2000) and is_near(counts[2], 4000)
@@ -281,7 +281,7 @@ test "a long loop gets no break if it has a way out, or is all that may be playe
   expect player.play(1000).all(step => step.move != :break)
 }
 
-test "a loop that's learned during the performance doesn't hold it either" {
+test "a loop that's learned during the performance doesn't hold the walk" {
   var player = player_of("abcdefgh")
   _ = player.play(each(0, 1, 31, 40))
   teach(edit player, "x".repeat(60))

@@ -4,6 +4,70 @@ import improvise { Guidance, Improviser, Positive, Preferences, Step }
 import random
 import ./support/songs { Player, has_no_break, longest_stay, play, play_one, song, teach }
 
+// The verse and then a held note, with a label on the first `labeled` items of that.
+fn song_with_onset(labeled: Size) -> Player {
+  var player = song([])
+  teach(edit player, List.filled(labeled, 0), "onset")
+  teach(edit player, List.filled(8 - labeled, 0))
+  player
+}
+
+// Worked cases.
+
+test "a held note is left while it's still being fed in" {
+  set_time_limit(120s)
+  (period, is_planned) = each((1, false), (8, false), (32, false), (1, true))
+  var player = song(List.filled(8, 0), verse_size: 8), rng = random.new(1)
+  steps = List.filled_by(10_000, at => {
+    if at % period == 0 { player.learn(0, 0) }
+    play_one(edit player, rng.next(), is_planned: is_planned)
+  })
+
+  expect longest_stay(steps, 10) <= 64
+}
+
+test "a riff is left while it's still being fed in" {
+  var player = song(List.filled_by(12, at => at % 4)), rng = random.new(1)
+  steps = List.filled_by(10_000, at => {
+    player.learn(at % 4, at % 4)
+    play_one(edit player, rng.next())
+  })
+
+  expect longest_stay(steps, 202) <= 64
+}
+
+test "a preferred label that only leads into a held note doesn't hold the walk there" {
+  var player = song_with_onset(1)
+  steps = play(edit player, 20_000, 1, guide: "onset")
+  expect longest_stay(steps, 202) <= 64 and steps.any(step => step.position < 200)
+}
+
+test "a held note is left as if unguided when the preferred label only leads in" (number: u64) {
+  var player = song_with_onset(1)
+  for _ in 0..64 { _ = player.quote(205, 206) }
+  var unguided = copy player
+  step = player.next(number, "onset")
+  expect step == unguided.next(number) and step is some(exit) and exit.position < 200
+}
+
+test "a label holds the walk in a held note if it's insisted on, or is on the whole note" {
+  var insisting = song_with_onset(1), preferring = song_with_onset(8)
+  insisting.preferences.guidance = :insist
+  expect play(edit insisting, 20_000, 1, guide: "onset").all(step => step.position == 200)
+  expect has_no_break(play(edit preferring, 20_000, 1, guide: "onset"))
+}
+
+test "a plan's other guides don't free it from a closed loop that isn't a trap" (seed: u64) {
+  var player = song(List.filled(8, 0), verse_size: 8), rng = random.new(seed)
+  guides = [some(Text("chorus"))] + List<Text?>.filled(15, "verse")
+  for _ in 0..100 {
+    steps = player.plan(rng.next(), guides) else panic("there was no route")
+    expect steps.size == 16 and steps.all(step => step.position >= 10 and step.move != :break)
+  }
+}
+
+// Drawn sessions.
+
 data Session { player: Improviser<Text, Int>, patience: Positive, loop_keys: List<Int> }
 
 // A tune, and then a closed loop that fits in the patience.
@@ -50,7 +114,7 @@ test "a loop that fits in its patience never holds the walk for long" (seed: u64
   }
 }
 
-test "nor does it while more of it is learned, banned and unbanned" (seed: u64) {
+test "a closed loop is left in time while more of it is learned, banned and unbanned" (seed: u64) {
   var rng = random.new(seed), session = draw_session(edit rng)
   edit player = session.player
   start = player.items.find("lead-in") else panic("a loop has a lead-in")
@@ -82,7 +146,7 @@ test "nor does it while more of it is learned, banned and unbanned" (seed: u64) 
   }
 }
 
-test "nor does it for a preferred label that's nowhere in it" (seed: u64) {
+test "a closed loop is left in time under a preferred label that's nowhere in it" (seed: u64) {
   var rng = random.new(seed), session = draw_session(edit rng)
   edit player = session.player
   guide = rng.choice(["lead-in 0", "lead-in 1", "tune 0", "unknown"])
@@ -100,65 +164,5 @@ test "nor does it for a preferred label that's nowhere in it" (seed: u64) {
     expect step is not none
     steps_in_loop = if step?.item == "loop" { steps_in_loop + 1 } else { 0 }
     expect steps_in_loop <= 2 * session.patience
-  }
-}
-
-test "a held note is left while it's still being fed in" {
-  set_time_limit(120s)
-  (period, is_planned) = each((1, false), (8, false), (32, false), (1, true))
-  var player = song(List.filled(8, 0), verse_size: 8), rng = random.new(1)
-  steps = List.filled_by(10_000, at => {
-    if at % period == 0 { player.learn(0, 0) }
-    play_one(edit player, rng.next(), is_planned: is_planned)
-  })
-
-  expect longest_stay(steps, 10) <= 64
-}
-
-test "so is a riff" {
-  var player = song(List.filled_by(12, at => at % 4)), rng = random.new(1)
-  steps = List.filled_by(10_000, at => {
-    player.learn(at % 4, at % 4)
-    play_one(edit player, rng.next())
-  })
-
-  expect longest_stay(steps, 202) <= 64
-}
-
-// The verse and then a held note, with a label on the first `labeled` items of that.
-fn song_with_onset(labeled: Size) -> Player {
-  var player = song([])
-  teach(edit player, List.filled(labeled, 0), "onset")
-  teach(edit player, List.filled(8 - labeled, 0))
-  player
-}
-
-test "a preferred label that only leads into a held note doesn't hold the walk there" {
-  var player = song_with_onset(1)
-  steps = play(edit player, 20_000, 1, guide: "onset")
-  expect longest_stay(steps, 202) <= 64 and steps.any(step => step.position < 200)
-}
-
-test "the walk then leaves just as it would with no guide" (number: u64) {
-  var player = song_with_onset(1)
-  for _ in 0..64 { _ = player.quote(205, 206) }
-  var unguided = copy player
-  step = player.next(number, "onset")
-  expect step == unguided.next(number) and step is some(exit) and exit.position < 200
-}
-
-test "a label does hold it if it's insisted on, or is on the whole note" {
-  var insisting = song_with_onset(1), preferring = song_with_onset(8)
-  insisting.preferences.guidance = :insist
-  expect play(edit insisting, 20_000, 1, guide: "onset").all(step => step.position == 200)
-  expect has_no_break(play(edit preferring, 20_000, 1, guide: "onset"))
-}
-
-test "a plan's other guides don't free it from a closed loop that isn't a trap" (seed: u64) {
-  var player = song(List.filled(8, 0), verse_size: 8), rng = random.new(seed)
-  guides = [some(Text("chorus"))] + List<Text?>.filled(15, "verse")
-  for _ in 0..100 {
-    steps = player.plan(rng.next(), guides) else panic("there was no route")
-    expect steps.size == 16 and steps.all(step => step.position >= 10 and step.move != :break)
   }
 }
