@@ -22,6 +22,8 @@ fn player_of(letters: Str, preferences: Preferences = Preferences {}) -> Player 
   player
 }
 
+// Copies, jumps and breaks.
+
 test "it's silent until it has learned something" {
   var player = Player.new()
   expect player.next(0) is none
@@ -40,6 +42,17 @@ test "it carries on from the end of the source, matching keys and not items" {
 test "a match that's too short makes a break" {
   var player = player_of("xabcdab", Preferences { min_context: each(3, 1 << 56) })
   expect player.next(u64(each(0..20)))?.move == :break
+}
+
+test "it matches a very long context in a large source" {
+  var rng = random.new(1), passage = ""
+  for _ in 0..30_000 { passage.add("{rng.below(4)}") }
+  var player = player_of("x{passage}y{passage}", Preferences { min_context: 30_000 })
+  expect player.next(0) == Step<u8> { item: 'y', position: 30_001, from: 60_002, move: :jump }
+
+  player.preferences.min_context += 1
+  player.restart()
+  expect player.next(0)?.move == :break
 }
 
 test "with no context required, every jump is ordinary" {
@@ -71,6 +84,13 @@ test "it jumps to every matching place, both earlier and later" {
     == [(5, 2), (5, 8), (8, 2), (8, 5), (11, 2), (11, 5), (11, 8)]
 }
 
+test "the same numbers give the same steps" {
+  var first = player_of("abracadabra"), second = player_of("abracadabra")
+  expect first.play(100) == second.play(100)
+}
+
+// Learning and restarts while it plays.
+
 test "what's learned during a run can be copied at once" {
   var player = player_of("abcab", Preferences { continuity: 1.0 })
   expect player.positions(3) == [2, 3, 4]
@@ -97,10 +117,7 @@ test "answering every input doesn't get around the run limit" {
   expect heard[..3] == [2, 3, 4] and heard[3] != 5
 }
 
-test "the same numbers give the same steps" {
-  var first = player_of("abracadabra"), second = player_of("abracadabra")
-  expect first.play(100) == second.play(100)
-}
+// Bans.
 
 test "it plays everything but a banned range" {
   var player = player_of("abcdefgh", Preferences { max_run: 3 })
@@ -143,6 +160,8 @@ test "it falls silent if the only item left would make a run too long" {
   expect player.positions(1) == [1]
 }
 
+// Recency.
+
 // Counts the first steps that land on each position, in 7,000 new phrases.
 fn count_openings(edit player: Player, guide: Text? = none) -> List<Int> {
   var counts = List.filled(player.items.size, 0)
@@ -179,6 +198,8 @@ test "a match that's thousands of half-lives old is still better than a break" {
   var player = player_of("abX{"-".repeat(5000)}ab", Preferences { recency_half_life: 1 })
   expect player.positions(1) == [2]
 }
+
+// Guides.
 
 // Each letter's label is the character at the same position in `labels`.
 fn labeled_player(letters: Str, labels: Str, guidance: Guidance) -> Player {
@@ -221,15 +242,7 @@ test "a label that's unknown or banned doesn't stop the walk" {
   expect player.next(0, guide: each("y", "unknown"))?.position == 2
 }
 
-data Frame { name: Text, angles: List<F64> }
-type Mood = calm | alert
-
-test "items, keys and labels can be of the caller's own types" {
-  var player = Improviser<Frame, (Int, Text), Mood>.new()
-  player.learn(Frame { name: "sit", angles: [0.5] }, (0, "low"), :calm)
-  player.learn(Frame { name: "stand", angles: [1.5] }, (1, "high"), :alert)
-  expect player.next(0, guide: :alert)?.item == Frame { name: "stand", angles: [1.5] }
-}
+// Ruts.
 
 test "it breaks out of a loop when its patience runs out" {
   var player = player_of("abcdxyxy", Preferences { continuity: 1.0, patience: 4 })
@@ -313,11 +326,7 @@ test "a loop stays seamless when there's nowhere else to go" {
   expect player.play(200).all(step => step.move != :break)
 }
 
-test "a rut is no reason to break away from the guiding label" {
-  var player = labeled_player("abc", "..y", each(Guidance.all))
-  player.preferences.patience = 2
-  for number in 0..20 { expect player.next(u64(number), guide: "y")?.position == 2 }
-}
+// Guides in a rut.
 
 // Returns a player that has just gone round the closing "xy" until its patience ran out.
 fn player_in_rut(letters: Str, labels: Str, guidance: Guidance) -> Player {
@@ -328,6 +337,12 @@ fn player_in_rut(letters: Str, labels: Str, guidance: Guidance) -> Player {
   expect player.positions(6) == [end - 2, end - 1, end - 2, end - 1, end - 2, end - 1]
   player.unban(0, end - 2)
   player
+}
+
+test "a rut is no reason to break away from the guiding label" {
+  var player = labeled_player("abc", "..y", each(Guidance.all))
+  player.preferences.patience = 2
+  for number in 0..20 { expect player.next(u64(number), guide: "y")?.position == 2 }
 }
 
 test "a preferred label is no reason to break out of a rut that a jump leaves" {
@@ -370,15 +385,16 @@ test "it stays in a rut if the only way out is a break away from the preferred l
     == Step<u8> { item: 'x', label: ".", position: 6, from: 8, move: :jump }
 }
 
-test "it matches a very long context in a large source" {
-  var rng = random.new(1), passage = ""
-  for _ in 0..30_000 { passage.add("{rng.below(4)}") }
-  var player = player_of("x{passage}y{passage}", Preferences { min_context: 30_000 })
-  expect player.next(0) == Step<u8> { item: 'y', position: 30_001, from: 60_002, move: :jump }
+// The caller's own types.
 
-  player.preferences.min_context += 1
-  player.restart()
-  expect player.next(0)?.move == :break
+data Frame { name: Text, angles: List<F64> }
+type Mood = calm | alert
+
+test "items, keys and labels can be of the caller's own types" {
+  var player = Improviser<Frame, (Int, Text), Mood>.new()
+  player.learn(Frame { name: "sit", angles: [0.5] }, (0, "low"), :calm)
+  player.learn(Frame { name: "stand", angles: [1.5] }, (1, "high"), :alert)
+  expect player.next(0, guide: :alert)?.item == Frame { name: "stand", angles: [1.5] }
 }
 
 unique type Clip { name: Text }
