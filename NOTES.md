@@ -47,11 +47,14 @@ These hold for single, planned and quoted steps alike, however they're mixed.
 - The steps in a trap are counted by the positions that were played, even before those became a trap. A break that lands inside doesn't start the count again, and a ban doesn't take steps back.
 - A trap that changes is still the same trap if it keeps any of its positions. Its bound goes by the largest size that it has had during the stay.
 - There's no break out of a trap if a jump leaves it, as one may after a restart.
-- A break out of a trap may land in another one, or on the items that lead straight back in. In a rut, it has to leave that too.
+- A break out of a trap may land in another one. In a rut, it has to leave that too.
 - A guiding label holds the walk in a trap if it's in there, and on nothing else that's unbanned but the `min_context` items that lead in. A label that's anywhere else doesn't hold it. The held steps count, so the walk may leave as soon as the guide changes.
 - If a change stops a guide from holding the walk, single steps may take one step for every 256 items to notice. Likewise, after a change, a trip out of a trap may go unnoticed if it's shorter than one step for every 256 of its positions.
 
-### Plans in ruts and traps
+### Plans and quotes
+- Each planned step is chosen among the positions from which a best route can be finished. In a rut it avoids repeats if it can, then it puts off a break if it can, and then continuity and recency weigh what's left.
+- If patience would make a single step with a plan's first guide leave a rut or a trap, only the routes that start by leaving it count, unless there are none. Otherwise patience never costs a plan a break or a miss, with one exception: under `:prefer`, the first guide can't hold a plan in a trap if another asks for a label that's on something unbanned outside it, and on nothing inside.
 - If a plan has to leave both a rut and a trap, and no route's first step leaves both, it leaves the rut if it can, and otherwise the trap.
 - A plan needn't leave a trap before the break out of it is due, even if a single step would, for a label that's insisted on or by the jump after a restart.
-- A plan's first step out of a rut or a trap may lead straight back in, if that's the best route.
+- A quote's first step is a copy, a jump or a break, judged from where the walk is, and the others are copies. Continuity, recency and patience have no say in it.
+- A plan with no guides gives no steps and changes nothing. So does an empty quote, wherever it is.
