@@ -84,11 +84,6 @@ fn Improviser.plan_step(
 
   costs = tables.by_position(at, @place(), @run)
   var choices = possible_positions(costs)
-  prove every position in 0..@items.size {
-    tables.chart.best_via(at, start.spot(), position) == costs[position]
-      and choices.has(position) == (costs[position] < impossible)
-  }
-
   if choices.is_empty() { return none }
 
   @look_for_trap()
@@ -153,7 +148,6 @@ fn Improviser.is_only_outside_trap(self, guide: Label?) -> Bool {
   for position, label in @labels {
     invariant is_outside
       == any other in 0..position { @has_label(other, guide) and not @is_banned(other) }
-    invariant every other in 0..position { not (@has_label(other, guide) and @is_in_trap(other)) }
 
     if guide is none or label != guide { continue }
     if @is_in_trap(position) { return false }

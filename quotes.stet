@@ -39,7 +39,6 @@ pub fn Improviser.quote(edit self, start: Size, end: Size) -> List<Step<Item, La
     @look_for_trap()
     step = @step_to(position)
     proof step_adds_to_steps(initial, steps, before, step, self)
-    proof route_grows(initial, route_of(steps), position)
     steps.push(step)
   }
 

@@ -44,14 +44,6 @@ proof fn compare_with_all<K: Exact + Equal>(keys: [K], a: Int, b: Int) {
   }
 }
 
-proof fn common_with_itself<K: Exact + Equal>(keys: [K], a: Int) {
-  require 0 <= a <= keys.size
-  claim common(keys, a, a) == a
-  decreases a
-
-  if a > 0 { common_with_itself(keys, a - 1) }
-}
-
 // Suffix links.
 
 // Says that `link` leads to the first of the earlier places that have the most in common with
@@ -268,7 +260,6 @@ proof fn climb_starts<K: Key + Copy + Owned>(
   claim is_updated_from(all, states, transitions, keys.size)
 
   links_survive_key(keys, states, new_key)
-  common_with_itself(all, keys.size)
   prove every from: Size {
     every key: K {
       is_indexed(all, states, transitions, from, key, end_for(all, from, keys.size))
@@ -298,10 +289,8 @@ proof fn follow_link<K: Exact + Equal>(keys: [K], states: [State], child: Int, p
   claim every other in 0..place { common(keys, last, other) < shortest_new(states, place) }
   claim every other in place + 1..child { common(keys, other, last) < shortest_new(states, other) }
 
-  prove is_suffix_link(keys, child, states[child].suffix)
   compare_three(keys, last, child, place)
   if place > 0 {
-    prove is_suffix_link(keys, place, states[place].suffix)
     compare_three(keys, child, place, states[place].suffix.place)
     compare_with_all(keys, last, place)
   }
@@ -309,7 +298,6 @@ proof fn follow_link<K: Exact + Equal>(keys: [K], states: [State], child: Int, p
   prove every other in place + 1..child {
     common(keys, other, last) < shortest_new(states, other)
   } by {
-    prove is_suffix_link(keys, other, states[other].suffix)
     compare_three(keys, last, child, other)
     compare_three(keys, last, place, other)
   }
