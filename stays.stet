@@ -155,12 +155,16 @@ fn Stay.owns(self, label: Label, labels: [Label?], bans: Bans) -> Bool {
 // A check from before the trap was last found may be out of date. A step follows every check, so
 // the two can't have the same time unless the check came second.
 fn TrapWatch.is_held_by(self, guide: Label?) -> Bool {
+  claim if guide is none { not result }
+
   guide is not none
     and @stay is some(stay)
     and stay.holds.any(hold => hold.checked_at >= stay.last_found_at and guide == hold.label)
 }
 
 fn TrapWatch.trusts_hold_by(self, guide: Label?, now: Size) -> Bool {
+  claim if guide is none { not result }
+
   guide is not none
     and @stay is some(stay)
     and stay.holds.any(hold => now < hold.trusted_until and guide == hold.label)
@@ -289,6 +293,8 @@ fn Improviser.position_to_search_from(self) -> Size? {
 fn Stay.overlaps(self, trap: PositionSet) -> Bool { trap.list.any(position => @trap.has(position)) }
 
 fn Stay.go_on_in(edit self, take trap: PositionSet, certainty: Certainty, now: Size) {
+  claim @first_found_at == old @first_found_at
+
   @largest_size = max(@largest_size, trap.list.size)
   @trap = trap
   @certainty = certainty
