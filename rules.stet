@@ -117,7 +117,10 @@ pub spec fn Improviser.has_stayed_in(self, positions: [Size], steps: Int) -> Boo
 }
 
 pub spec fn Improviser.has_noticed_trap(self) -> Bool {
-  @watch.is_sure() and @watch.stay is some(stay) and stay.is_for(@preferences)
+  @watch.stay is some(stay)
+    and stay.certainty is :sure_since(_)
+    and stay.min_context == @preferences.min_context
+    and stay.patience == @preferences.patience
 }
 
 // Says whether the next step would know that the walk is in a trap of this size.
